@@ -1,0 +1,24 @@
+# Notes
+
+## Open questions for the owner
+1. **Which triggers does "every trigger" mean?** To leave a stage, the triggers for that stage and
+   every stricter one have to be clear, at every source that serves the zone. A milder stage's
+   trigger may still hold. Otherwise a zone would stay in an emergency until the whole drought ended.
+2. **Does a missing reading pause recovery, or restart it?** It restarts it, since nobody can say that
+   storage stayed clear that day. So a source needs daily readings for its zones ever to ease.
+3. **Is a threshold for one source, or for a zone's combined storage?** For one source, and any one
+   source can tighten a zone. To go by combined storage, enter the total as a source of its own.
+4. **May a notice come before its declaration?** No, it's refused. Otherwise a notice of something
+   that never happened could make a ban enforceable a year later, with no warning.
+5. **What's recommended when the council is stricter than storage calls for?** The declared stage,
+   until it has had a recovery period of its own, and then the one stage below it.
+
+## Rules that must always hold
+1. Easing is recommended one stage at a time.
+2. Easing is recommended only after every trigger has stayed clear for the full recovery period.
+3. A day with a missing reading never counts toward recovery.
+4. Once a trigger has held long enough, its stage is recommended that day, however big the jump.
+5. Nobody is held to a ban that hasn't been both declared and announced, with the full notice, or
+   to one that has been lifted.
+6. An exemption covers its holder, its use and its dates, and nothing else.
+7. Only the council changes the declared stage, and nothing dated later changes a day's answer.
