@@ -1,0 +1,55 @@
+// A source's storage thresholds, which change with the season.
+import time
+
+// Storage is in the planner's own unit, such as megaliters or a percentage of capacity.
+pub type Storage = Decimal(3) where it >= 0
+
+// Stage 0 is normal supply, and each higher number is stricter.
+pub type Stage = Size
+
+// A day that comes every year, written as 06-01.
+pub data MonthDay { month: time.Month, day: time.Day }
+
+MonthDay is Ordered
+
+pub MonthDay is Shown {
+  fn text(self) -> Text { "{@month.zero_pad(2)}-{@day.zero_pad(2)}" }
+}
+
+pub MonthDay is FromText {
+  misfit = "must be a month and a day, such as 06-01"
+
+  fn read(text: Str) -> MonthDay? {
+    date = try time.Date.parse("2000-{text}")  // 2000 is a leap year, so it has every day.
+    MonthDay { month: date.month, day: date.day }
+  }
+}
+
+// `thresholds[0]` is for stage 1, and so on.
+pub data Season { start: MonthDay, thresholds: List<Storage> }
+
+// Returns the strictest stage whose threshold the storage is below, or 0 if there's none.
+pub fn Season.stage_at(self, storage: Storage) -> Stage {
+  claim result <= @thresholds.size
+  claim result == 0 or storage < @thresholds[result - 1]
+  claim every i in result..@thresholds.size { storage >= @thresholds[i] }
+
+  last_crossed = @thresholds.find_last_where(threshold => storage < threshold) else return 0
+  last_crossed + 1
+}
+
+// Each season lasts until the next one starts, and the last runs on into the new year.
+pub type Seasons { in_order: List<Season> } where not in_order.is_empty()
+
+// Returns none unless the seasons give each day of the year exactly one set of thresholds.
+pub fn Seasons.of(seasons: [Season]) -> Seasons? {
+  in_order = seasons.sorted_by(season => season.start)
+  starts = Set.of(seasons.map(season => season.start))
+  if in_order.is_empty() or starts.size < seasons.size { return none }
+  Seasons { in_order }
+}
+
+pub fn Seasons.on(self, date: time.Date) -> read Season {
+  today = MonthDay { month: date.month, day: date.day }
+  @in_order[@in_order.find_last_where(season => season.start <= today) else (@in_order.size - 1)]
+}
