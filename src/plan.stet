@@ -1,6 +1,7 @@
 // The drought plan: its stages and bans, its sources and their thresholds, and its zones.
 import json { Json }
-import ./seasons { MonthDay, Season, Seasons, Stage, Storage }
+import ./seasons { MonthDay, Season, Seasons, Storage }
+import ./stages { Stage }
 
 pub type Days = Int where it >= 1
 

@@ -1,11 +1,9 @@
 // A source's storage thresholds, which change with the season.
 import time
+import ./stages { Stage }
 
 // Storage is in the planner's own unit, such as megaliters or a percentage of capacity.
 pub type Storage = Decimal(3) where it >= 0
-
-// Stage 0 is normal supply, and each higher number is stricter.
-pub type Stage = Size
 
 // A day that comes every year, written as 06-01.
 pub data MonthDay { month: time.Month, day: time.Day }
