@@ -5,3 +5,12 @@ import time
 pub type Stage = Size
 
 pub type Day = time.DayNumber
+
+// A stage, and the day on which the zone reached it.
+pub data Spell { stage: Stage, since: Day }
+
+// Every zone starts out like this.
+pub const always_normal = Spell {
+  stage: 0,
+  since: time.Date { year: 0, month: 1, day: 1 }.day_number(),
+}

@@ -1,0 +1,138 @@
+// What the council has declared and announced for one zone, and so which bans can be enforced.
+import ./stages { Day, Spell, Stage, always_normal }
+
+// A notice announces the bans of its stage and of every milder one.
+pub data Notice { day: Day, stage: Stage }
+
+// How far a stage's bans have come toward being enforceable.
+pub type Standing = not_declared | not_announced | notice_running(days_left: Int) | enforceable
+
+pub type Council {
+  pub readonly declarations: Map<Day, Stage> = Map(),
+  pub readonly notices: List<Notice> = [],
+}
+
+pub fn Council.new() -> Council { Council {} }
+
+// Declarations may come in any order. A second one for the same day corrects the first.
+pub fn Council.declare(edit self, day: Day, stage: Stage) { @declarations[day] = stage }
+
+// Returns false, and records nothing, if the notice is stricter than the stage declared that day.
+pub fn Council.announce(edit self, notice: Notice) -> Bool {
+  if notice.stage > @declared(notice.day).stage { return false }
+  @notices.push(notice)
+  true
+}
+
+// Whether this stage or a stricter one was declared by `from`, and not lifted by `through`.
+pub spec fn Council.stays_declared(self, stage: Int, from: Int, through: Int) -> Bool {
+  any day, declared in @declarations {
+    day <= from and declared >= stage and every later, next in @declarations {
+      if day < later <= through { next >= stage }
+    }
+  }
+}
+
+// Whether a notice of the stage's bans has run in full, and they've stayed declared since it came
+// out.
+pub spec fn Council.may_enforce(self, stage: Int, today: Int, notice_days: Int) -> Bool {
+  any notice in @notices {
+    notice.stage >= stage
+      and notice.day + notice_days <= today
+      and @stays_declared(stage, notice.day, today)
+  }
+}
+
+// Returns the stage that stands declared. Declaring the same stage again doesn't restart its spell.
+pub fn Council.declared(self, today: Day) -> Spell {
+  claim result.since <= today
+  claim result.stage == 0 or @stays_declared(result.stage, result.since, today)
+  claim not @stays_declared(result.stage + 1, today, today)
+
+  latest = @last_declaration(today, _ => true) else return always_normal
+  stage = @declarations[latest]
+  other = @last_declaration(today, declared => declared != stage)
+  Spell { stage, since: @first_declaration(other, today) else panic("the latest is in that span") }
+}
+
+pub fn Council.standing(self, stage: Stage, today: Day, notice_days: Size) -> Standing {
+  claim (result is :not_declared) == not @stays_declared(stage, today, today)
+  claim (result is :enforceable) == @may_enforce(stage, today, notice_days)
+
+  // A notice from before the bans were last lifted doesn't announce their return.
+  imposed = @imposed_on(stage, today) else return :not_declared
+  announced = @first_notice(stage, imposed, today) else return :not_announced
+  days_left = announced + notice_days - today
+  if days_left > 0 { :notice_running(days_left) } else { :enforceable }
+}
+
+// Returns the day since which this stage or a stricter one has been declared without a break.
+fn Council.imposed_on(self, stage: Stage, today: Day) -> Day? {
+  claim if result is some(day) { day <= today }
+  claim every from: Day {
+    if from <= today {
+      @stays_declared(stage, from, today) == (result is some(day) and day <= from)
+    }
+  }
+
+  lifted = @last_declaration(today, declared => declared < stage)
+  @first_declaration(lifted, today)
+}
+
+fn Council.last_declaration(self, through: Day, is_wanted: pure fn(Stage) -> Bool) -> Day? {
+  claim if result is some(day) {
+    day <= through and @declarations.get(day) is some(stage) and is_wanted(stage)
+  }
+
+  claim every day, stage in @declarations {
+    if day <= through and is_wanted(stage) { result is some(last) and day <= last }
+  }
+
+  var last: Day? = none
+  for day, stage in @declarations {
+    if day <= through and is_wanted(stage) { last = max(day, last else day) }
+  }
+
+  last
+}
+
+fn Council.first_declaration(self, after: Day?, through: Day) -> Day? {
+  claim if result is some(day) {
+    is_after(day, after) and day <= through and @declarations.has(day)
+  }
+
+  claim every day, _ in @declarations {
+    if is_after(day, after) and day <= through { result is some(first) and first <= day }
+  }
+
+  var first: Day? = none
+  for day, _ in @declarations {
+    if is_after(day, after) and day <= through { first = min(day, first else day) }
+  }
+
+  first
+}
+
+fn is_after(day: Day, other: Day?) -> Bool { day > (other else return true) }
+
+fn Council.first_notice(self, stage: Stage, from: Day, through: Day) -> Day? {
+  claim if result is some(day) {
+    from <= day <= through
+      and any notice in @notices { notice.day == day and notice.stage >= stage }
+  }
+
+  claim every notice in @notices {
+    if notice.stage >= stage and from <= notice.day <= through {
+      result is some(first) and first <= notice.day
+    }
+  }
+
+  var first: Day? = none
+  for notice in @notices {
+    if notice.stage >= stage and from <= notice.day <= through {
+      first = min(notice.day, first else notice.day)
+    }
+  }
+
+  first
+}
