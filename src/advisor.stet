@@ -1,0 +1,138 @@
+// Recommends a stage for one zone: quickly when tightening, and slowly when easing.
+//
+// The *storage stage* follows the readings alone. The recommended stage is the same, unless the
+// council has declared a stricter one, which then has to be eased out of just as slowly.
+import ./gauge { Gauge }
+import ./plan { Periods }
+import ./stages { Day, Spell, Stage, always_normal }
+
+// Zones that have a source in common share its gauge.
+pub data Advisor { gauges: List<Frozen<Gauge>>, periods: Periods } where not gauges.is_empty()
+
+// Whether every source was read, and was clear of the stage, on each of the last so many days.
+pub spec fn Advisor.stayed_clear(self, stage: Int, today: Int, days: Int) -> Bool {
+  every gauge in @gauges {
+    every day in today - days + 1..=today { gauge.is_clear(stage, day) }
+  }
+}
+
+// Whether a whole recovery period of clear days has passed since the spell began.
+pub spec fn Advisor.has_recovered(self, spell: Spell, today: Int) -> Bool {
+  today - spell.since >= @periods.recovery_days
+    and @stayed_clear(spell.stage, today, @periods.recovery_days)
+}
+
+// Whether some source's trigger for the stage has held on every day of the trigger period.
+pub spec fn Advisor.is_triggered(self, stage: Int, today: Int) -> Bool {
+  any gauge in @gauges { gauge.held_throughout(stage, today, @periods.trigger_days) }
+}
+
+// Returns how many days of the spell's recovery period are done. The day it began isn't one.
+pub fn Advisor.recovery_days(self, spell: Spell, today: Day) -> Int {
+  require spell.since <= today
+
+  claim 0 <= result <= @periods.recovery_days and @stayed_clear(spell.stage, today, result)
+  claim (result == @periods.recovery_days) == @has_recovered(spell, today)
+
+  var days = min(@periods.recovery_days, today - spell.since)
+  for gauge in @gauges { days = gauge.clear_days(spell.stage, today, at_most: days) }
+  days
+}
+
+// Returns the spell's stage, or the one below it once it has recovered.
+fn Advisor.eased_stage(self, spell: Spell, today: Day) -> Stage {
+  require spell.since <= today
+
+  claim result
+    == if spell.stage > 0 and @has_recovered(spell, today) { spell.stage - 1 } else { spell.stage }
+
+  is_ready = spell.stage > 0 and @recovery_days(spell, today) == @periods.recovery_days
+  if is_ready { spell.stage - 1 } else { spell.stage }
+}
+
+// Moves the storage stage on by one day.
+fn Advisor.next_stage(self, spell: Spell, today: Day) -> Stage {
+  require spell.since <= today
+
+  claim if result < spell.stage { result == spell.stage - 1 and @has_recovered(spell, today) }
+  claim if result > spell.stage {
+    any gauge in @gauges { gauge.holds(result, today) }
+  }
+
+  claim every stage: Stage {
+    if @is_triggered(stage, today) { result >= stage }
+  }
+
+  var stage = @eased_stage(spell, today)
+  for gauge in @gauges {
+    stage = max(stage, gauge.triggered_stage(today, @periods.trigger_days))
+  }
+
+  stage
+}
+
+// Returns each spell of the storage stage in order, ending with today's.
+pub fn Advisor.storage_spells(self, today: Day) -> List<Spell> {
+  claim result.size > 0 and every spell in result { spell.since <= today }
+
+  // It eases by one stage at a time, and each step takes a recovery period of its own.
+  claim every i in 1..result.size {
+    if result[i].stage < result[i - 1].stage {
+      result[i].stage == result[i - 1].stage - 1 and @has_recovered(result[i - 1], result[i].since)
+    }
+  }
+
+  claim every stage: Stage {
+    if @is_triggered(stage, today) { result[result.size - 1].stage >= stage }
+  }
+
+  var spells: List<Spell> = [always_normal]
+  for day in @first_day(today)..=today {
+    current = spells[spells.size - 1]
+    stage = @next_stage(current, day)
+    if stage != current.stage { spells.push(Spell { stage, since: day }) }
+  }
+
+  spells
+}
+
+// Returns the day of the zone's first reading, or today if there hasn't been one.
+pub fn Advisor.first_day(self, today: Day) -> Day {
+  claim result <= today
+
+  var first = today
+  for gauge in @gauges { first = min(first, gauge.first_day else today) }
+  first
+}
+
+// `storage` and `declared` are today's spells of the storage stage and the declared stage.
+pub fn Advisor.recommend(self, storage: Spell, declared: Spell, today: Day) -> Stage {
+  require declared.since <= today
+
+  claim storage.stage <= result <= max(storage.stage, declared.stage)
+  claim (result < declared.stage)
+    == (storage.stage < declared.stage and @has_recovered(declared, today))
+  claim result >= declared.stage - 1
+
+  max(storage.stage, @eased_stage(declared, today))
+}
+
+// Whatever storage and the council have done so far, one more day of readings lowers the
+// recommendation by a single stage at most, and only after a full period with no dip and no gap.
+pub proof fn rain_alone_lifts_nothing(
+  advisor: Advisor,
+  storage: Spell,
+  declared: Spell,
+  yesterday: Day,
+  today: Day,
+) {
+  require today == yesterday + 1 and storage.since <= yesterday and declared.since <= yesterday
+
+  spec before = advisor.recommend(storage, declared, yesterday)
+  spec next = Spell { stage: advisor.next_stage(storage, today), since: today }
+  spec after = advisor.recommend(next, declared, today)
+  claim after >= before - 1
+  claim if after < before {
+    advisor.stayed_clear(before, today, advisor.periods.recovery_days)
+  }
+}
