@@ -3,7 +3,10 @@ import time
 import ./stages { Stage }
 
 // Storage is in the planner's own unit, such as megaliters or a percentage of capacity.
-pub type Storage = Decimal(3) where it >= 0
+pub type Storage = Amount where it >= 0
+pub type Amount = Decimal(3)
+
+pub fn parse_storage(text: Str) -> Storage? { Storage.of(try Amount.read(text)) }
 
 // A day that comes every year, written as 06-01.
 pub data MonthDay { month: time.Month, day: time.Day }

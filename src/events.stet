@@ -1,0 +1,52 @@
+// What happened and when, and the lines of text that record it.
+import time
+import ./seasons { Storage }
+
+pub data Event { date: time.Date, kind: Kind }
+
+pub type Kind =
+  | reading(source: Text, storage: Storage)
+  | declaration(zone: Text, stage: Text)
+  | notice(zone: Text, stage: Text)
+  | exemption(zone: Text, use: Text, through: time.Date, holder: Text?)
+
+pub table Malformed | message: Str {
+  not_utf8          | "the line isn't UTF-8"
+  bad_date          | "expected a date, such as 2027-06-30"
+  bad_storage       | "storage must be a number that's at least 0, with at most 3 decimal places"
+  unknown_kind      | "expected reading, declare, notice or exempt after the date"
+  bad_reading       | "expected DATE reading SOURCE STORAGE"
+  bad_declaration   | "expected DATE declare ZONE STAGE"
+  bad_notice        | "expected DATE notice ZONE STAGE"
+  bad_exemption     | "expected DATE exempt ZONE USE through DATE, and optionally: for HOLDER"
+}
+
+// Returns none for a blank line, or a comment, which starts with #.
+pub fn parse_line(line: [u8]) -> Event? {
+  text = (line.utf8() else fail Malformed.not_utf8).trim()
+  if text.is_empty() or text.starts_with("#") { return none }
+  words = text.words().list()
+  Event { date: parse_date(words[0]), kind: parse_kind(words[1..]) }
+}
+
+fn parse_kind(words: [Str]) -> Kind {
+  match words {
+    ["reading", source, storage] => :reading(source, parse_storage(storage))
+    ["declare", zone, stage] => :declaration(zone, stage)
+    ["notice", zone, stage] => :notice(zone, stage)
+    ["exempt", zone, use, "through", date] => :exemption(zone, use, parse_date(date), none)
+    ["exempt", zone, use, "through", date, "for", holder] =>
+      :exemption(zone, use, parse_date(date), holder)
+    ["reading", ..] => fail Malformed.bad_reading
+    ["declare", ..] => fail Malformed.bad_declaration
+    ["notice", ..] => fail Malformed.bad_notice
+    ["exempt", ..] => fail Malformed.bad_exemption
+    else => fail Malformed.unknown_kind
+  }
+}
+
+fn parse_date(word: Str) -> time.Date { time.Date.parse(word) else fail Malformed.bad_date }
+
+fn parse_storage(word: Str) -> Storage {
+  seasons.parse_storage(word) else fail Malformed.bad_storage
+}

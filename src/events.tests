@@ -1,0 +1,33 @@
+const june_1 = time.Date { year: 2027, month: 6, day: 1 }
+const june_9 = time.Date { year: 2027, month: 6, day: 9 }
+
+fn kind_of(rest: Str) -> Kind? { parse_line("2027-06-01 {rest}")?.kind }
+
+test "each kind of event is read" {
+  expect parse_line("  2027-06-01\treading  lake 58.25 ")
+    == Event { date: june_1, kind: :reading("lake", 58.25) }
+  expect kind_of("declare north watch") == :declaration("north", "watch")
+  expect kind_of("notice north watch") == :notice("north", "watch")
+  expect kind_of("exempt north lawns through 2027-06-09")
+    == :exemption("north", "lawns", june_9, none)
+  expect kind_of("exempt north lawns through 2027-06-09 for club")
+    == :exemption("north", "lawns", june_9, "club")
+}
+
+expect parse_line(each("", " \t", "# 2027-06-01 declare north watch")) is none
+
+test "a malformed line is refused, and never read as something else" {
+  expect parse_line([0xff]) fails :not_utf8
+  expect parse_line("2027-02-29 reading lake 5") fails :bad_date
+  expect parse_line("2027-06-01") fails :unknown_kind
+  expect kind_of("reading lake") fails :bad_reading
+  expect kind_of("reading lake 1 200") fails :bad_reading
+  expect kind_of("declare north") fails :bad_declaration
+  expect kind_of("notice north watch now") fails :bad_notice
+  expect kind_of("exempt north lawns through 2027-06-09 for") fails :bad_exemption
+  expect kind_of("exempt north lawns through never") fails :bad_date
+}
+
+expect kind_of(
+  "reading lake {each("-1", "NaN", "1,200", "58%", "0.0001", "99999999999999999999")}"
+) fails :bad_storage
