@@ -1,0 +1,94 @@
+// One supply zone's whole record, and the questions that can be asked of it.
+//
+// Each answer is as of the end of the given date. Nothing dated later plays a part in it.
+import time
+import ./advisor { Advisor }
+import ./council { Council }
+import ./plan { Use }
+import ./rulings { Exemption, Question, Ruling }
+import ./seasons { Storage }
+import ./stages { Day, Spell, Stage }
+
+pub data Zone { advisor: Advisor, council: Council, exemptions: List<Exemption> = [] }
+
+// Each Stage is a position in the plan's `stages`.
+pub data Status {
+  storage: Stage,  // what the readings alone call for
+  recommended: Stage,
+  declared: Stage,
+  enforceable: Stage,  // the strictest stage whose bans can be enforced
+}
+
+pub data SourceStatus {
+  source: Text,
+  latest: (time.Date, Storage)?,  // the most recent reading, which may be from before today
+  triggers: List<Trigger>,        // one for each stage after normal
+}
+
+pub data Trigger { stage: Stage, threshold: Storage, held_days: Int, clear_days: Int }
+
+pub fn Zone.status(self, date: time.Date) -> Status {
+  spec today = date.day_number()
+
+  claim every stage: Stage {
+    if @advisor.is_triggered(stage, today) { result.recommended >= stage }
+  }
+
+  claim result.recommended >= result.declared - 1
+  claim if result.recommended < result.declared {
+    @advisor.stayed_clear(result.declared, today, @advisor.periods.recovery_days)
+  }
+
+  claim result.enforceable == 0
+    or @council.may_enforce(result.enforceable, today, @advisor.periods.notice_days)
+
+  day = date.day_number()
+  storage = @storage_spell(day)
+  declared = @council.declared(day)
+  Status {
+    storage: storage.stage,
+    recommended: @advisor.recommend(storage, declared, day),
+    declared: declared.stage,
+    enforceable: @enforceable_stage(declared.stage, day),
+  }
+}
+
+// With no holder, the ruling is for the general public.
+pub fn Zone.rule_on(self, use: Use, take holder: Text?, date: time.Date) -> Ruling {
+  question = Question { use, holder, today: date.day_number() }
+  rulings.rule_on(question, @council, @exemptions, @advisor.periods.notice_days)
+}
+
+pub fn Zone.sources(self, date: time.Date) -> List<SourceStatus> {
+  today = date.day_number()
+  @advisor.gauges.map(gauge => {
+    var triggers = List<Trigger>()
+    for index, threshold in gauge.seasons.on(date).thresholds {
+      stage = index + 1
+      triggers.push(Trigger {
+        stage,
+        threshold,
+        held_days: gauge.held_days(stage, today),
+        clear_days: gauge.clear_days(stage, today),
+      })
+    }
+
+    latest =
+      gauge.latest(today).map(((day, reading)) => (time.Date.from_day_number(day), reading.storage))
+    SourceStatus { source: gauge.source, latest, triggers }
+  })
+}
+
+fn Zone.storage_spell(self, today: Day) -> Spell {
+  @advisor.storage_spells(today).last() else panic("a zone always has a spell")
+}
+
+fn Zone.enforceable_stage(self, declared: Stage, today: Day) -> Stage {
+  for stage in reverse 1..=declared {
+    if @council.standing(stage, today, @advisor.periods.notice_days) is :enforceable {
+      return stage
+    }
+  }
+
+  0
+}
