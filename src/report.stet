@@ -1,0 +1,76 @@
+// Words the library's answers for people to read.
+import time
+import unicode
+import ./plan { Plan }
+import ./rulings { Ruling }
+import ./seasons { Storage }
+import ./zones { SourceStatus, Status, Trigger, Zone }
+
+pub fn status(plan: Plan, name: Str, zone: Zone, holder: Text?, date: time.Date) -> Text {
+  uses: List<List<Text>> =
+    plan.uses.map(use => [use.name, ruling_text(zone.rule_on(use, holder, date), date)])
+  audience = holder.map(who => "Uses for {who}") else "Uses"
+  [
+    section("Zone {name} on {date}", stage_rows(plan, zone.status(date))),
+    section(audience, uses),
+    section("Triggers", zone.sources(date).flat_map(source => trigger_rows(plan, source, date))),
+  ].join("\n")
+}
+
+fn stage_rows(plan: Plan, status: Status) -> List<List<Text>> {
+  var recommended = plan.stages[status.recommended]
+  if status.storage != status.recommended {
+    recommended.add(" (storage alone calls for {plan.stages[status.storage]})")
+  }
+
+  [
+    ["recommended", recommended],
+    ["declared", plan.stages[status.declared]],
+    ["enforceable", plan.stages[status.enforceable]],
+  ]
+}
+
+fn ruling_text(ruling: Ruling, today: time.Date) -> Text {
+  match ruling {
+    :allowed => "allowed"
+    :exempt(through) => "allowed by an exemption through {through}"
+    :awaiting_notice => "allowed for now: its ban is declared, but not announced"
+    :notice_running(days_left) => "allowed for now: banned from {date_after(today, days_left)}"
+    :banned => "BANNED"
+  }
+}
+
+// The source and its reading are only named in its first row.
+fn trigger_rows(plan: Plan, source: SourceStatus, today: time.Date) -> List<List<Text>> {
+  reading = match source.latest {
+    some((date, storage)) if date == today => "at {amount(storage)}"
+    some((date, storage)) => "not read since {date}, at {amount(storage)}"
+    none => "never read"
+  }
+
+  source.triggers.map(trigger => [
+    if trigger.stage == 1 { "{source.source} {reading}" } else { "" },
+    "{plan.stages[trigger.stage]} below {amount(trigger.threshold)}",
+    trigger_text(trigger),
+  ])
+}
+
+fn trigger_text(trigger: Trigger) -> Text {
+  if trigger.held_days > 0 { return "held {days(trigger.held_days)}" }
+  if trigger.clear_days > 0 { "clear {days(trigger.clear_days)}" } else { "unknown" }
+}
+
+fn section(title: Str, rows: [List<Text>]) -> Text {
+  var text = "{title}\n"
+  for line in unicode.format_table(rows, []).lines() { text.add("  {line}\n") }
+  text
+}
+
+fn amount(storage: Storage) -> Text { storage.text().without_trailing_zeros() }
+
+fn days(count: Int) -> Text { count.with_noun("day", "days") }
+
+// The calendar ends with the year 9999, and a period may run past that.
+fn date_after(today: time.Date, count: Int) -> Text {
+  today.plus_days(count).map(date => "{date}") else "{days(count)} after {today}"
+}
