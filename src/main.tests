@@ -20,7 +20,7 @@ fn status(options: Str) -> Text {
   result.stdout
 }
 
-test "status shows a zone's stages, uses and triggers" with scenarios {
+test "status shows a zone's stages, uses and triggers, and what easing needs" with scenarios {
   with_demo(() => {
     expect status("--zone north --on 2027-06-15") == """
       Zone north on 2027-06-15
@@ -44,6 +44,12 @@ test "status shows a zone's stages, uses and triggers" with scenarios {
                          warning below 37.5  clear 15 days
                          emergency below 25  clear 15 days
 
+      Easing from warning to watch
+        recovery  0 of 7 days
+        earliest  2027-06-22
+        needs     highland read daily at 55 or more from 2027-06-16
+                  millbrook read daily at 37.5 or more from 2027-06-16
+
       """
   })
 }
@@ -56,6 +62,22 @@ test "status says why a use is allowed, and when a reading is missing" with scen
       .contains("lawns        allowed by an exemption through 2027-07-31")
     expect status("--on 2027-06-19").contains("millbrook not read since 2027-06-18, at 58")
     expect status("--on 2027-05-31").contains("highland never read")
+  })
+}
+
+test "easing is recommended a full period after the missing reading" with scenarios {
+  with_demo(() => {
+    expect status("--zone north --on 2027-06-25").contains("recommended  warning\n")
+    expect status("--zone north --on 2027-06-25").contains("recovery  6 of 7 days")
+    expect status("--zone north --on 2027-06-26").contains("recommended  watch\n")
+    expect status("--zone north --on 2027-06-26").contains("only the council's declaration")
+    expect not status("--zone harbor --on 2027-06-26").contains("Easing")
+  })
+}
+
+test "a period may run past the end of the calendar" with scenarios {
+  with_demo(() => {
+    expect status("--zone north --on 9999-12-30").contains("earliest  7 days after 9999-12-30")
   })
 }
 

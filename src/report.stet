@@ -1,6 +1,7 @@
 // Words the library's answers for people to read.
 import time
 import unicode
+import ./easing { Easing }
 import ./plan { Plan }
 import ./rulings { Ruling }
 import ./seasons { Storage }
@@ -10,11 +11,14 @@ pub fn status(plan: Plan, name: Str, zone: Zone, holder: Text?, date: time.Date)
   uses: List<List<Text>> =
     plan.uses.map(use => [use.name, ruling_text(zone.rule_on(use, holder, date), date)])
   audience = holder.map(who => "Uses for {who}") else "Uses"
-  [
+  var sections: List<Text> = [
     section("Zone {name} on {date}", stage_rows(plan, zone.status(date))),
     section(audience, uses),
     section("Triggers", zone.sources(date).flat_map(source => trigger_rows(plan, source, date))),
-  ].join("\n")
+  ]
+
+  if zone.easing(date) is some(step) { sections.push(easing_section(plan, step, date)) }
+  sections.join("\n")
 }
 
 fn stage_rows(plan: Plan, status: Status) -> List<List<Text>> {
@@ -58,6 +62,27 @@ fn trigger_rows(plan: Plan, source: SourceStatus, today: time.Date) -> List<List
 fn trigger_text(trigger: Trigger) -> Text {
   if trigger.held_days > 0 { return "held {days(trigger.held_days)}" }
   if trigger.clear_days > 0 { "clear {days(trigger.clear_days)}" } else { "unknown" }
+}
+
+fn easing_section(plan: Plan, step: Easing, today: time.Date) -> Text {
+  var rows: List<List<Text>> = [
+    ["recovery", "{step.days_done} of {days(step.days_done + step.days_left)}"],
+  ]
+  if step.days_left == 0 {
+    rows.push(["needs", "only the council's declaration"])
+  } else {
+    rows.push(["earliest", date_after(today, step.days_left)])
+  }
+
+  for index, need in step.needs {
+    label = if index == 0 { "needs" } else { "" }
+    rows.push([
+      label,
+      "{need.source} read daily at {amount(need.minimum)} or more from {need.from}",
+    ])
+  }
+
+  section("Easing from {plan.stages[step.from]} to {plan.stages[step.from - 1]}", rows)
 }
 
 fn section(title: Str, rows: [List<Text>]) -> Text {

@@ -4,6 +4,7 @@
 import time
 import ./advisor { Advisor }
 import ./council { Council }
+import ./easing { Easing }
 import ./plan { Use }
 import ./rulings { Exemption, Question, Ruling }
 import ./seasons { Storage }
@@ -57,6 +58,12 @@ pub fn Zone.status(self, date: time.Date) -> Status {
 pub fn Zone.rule_on(self, use: Use, take holder: Text?, date: time.Date) -> Ruling {
   question = Question { use, holder, today: date.day_number() }
   rulings.rule_on(question, @council, @exemptions, @advisor.periods.notice_days)
+}
+
+// Returns none if there's nothing to ease.
+pub fn Zone.easing(self, date: time.Date) -> Easing? {
+  today = date.day_number()
+  easing.next_step(@advisor, @storage_spell(today), @council.declared(today), today)
 }
 
 pub fn Zone.sources(self, date: time.Date) -> List<SourceStatus> {

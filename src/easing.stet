@@ -1,0 +1,58 @@
+// Says what it would take for a zone's next step of easing to be recommended.
+import time
+import ./advisor { Advisor }
+import ./seasons { Seasons, Storage }
+import ./stages { Day, Spell, Stage }
+
+// With no days left, easing is recommended already, and waits only for the council.
+pub data Easing {
+  from: Stage,  // the step is from this stage to the one below
+  days_done: Int,
+  days_left: Int,
+  needs: List<Need>,  // what has to be read on each of the days that are left
+}
+
+// A source has to be read at or above `minimum`, from the date until that of its next Need.
+pub data Need { source: Text, from: time.Date, minimum: Storage }
+
+// The step is from the stricter of the storage stage and the declared one. Returns none if both are
+// normal.
+pub fn next_step(advisor: Advisor, storage: Spell, declared: Spell, today: Day) -> Easing? {
+  require storage.since <= today and declared.since <= today
+
+  claim (result is none) == (storage.stage == 0 and declared.stage == 0)
+  claim if result is some(easing) {
+    easing.from == max(storage.stage, declared.stage)
+      and easing.days_done + easing.days_left == advisor.periods.recovery_days
+      and advisor.stayed_clear(easing.from, today, easing.days_done)
+  }
+
+  // If the two are at the same stage, both have to recover, and the later one will take longer.
+  spell = if (storage.stage, storage.since) > (declared.stage, declared.since) {
+    storage
+  } else {
+    declared
+  }
+
+  if spell.stage == 0 { return none }
+
+  days_done = advisor.recovery_days(spell, today)
+  days_left = advisor.periods.recovery_days - days_done
+  needs = advisor.gauges.flat_map(
+    gauge => needs_of(gauge.source, gauge.seasons, spell.stage, today, days_left)
+  )
+  Easing { from: spell.stage, days_done, days_left, needs }
+}
+
+// The season may change before the period ends, and then so does the storage that's needed.
+fn needs_of(source: Str, seasons: Seasons, stage: Stage, today: Day, days_left: Int) -> List<Need> {
+  var needs = List<Need>()
+  for ahead in 1..=days_left {
+    // The calendar ends in 9999.
+    date = time.Date.from_day_number(Day.of(today + ahead) else break)
+    minimum = seasons.on(date).thresholds[stage - 1]
+    if needs.last()?.minimum != minimum { needs.push(Need { source, from: date, minimum }) }
+  }
+
+  needs
+}
