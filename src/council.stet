@@ -66,6 +66,13 @@ pub fn Council.standing(self, stage: Stage, today: Day, notice_days: Size) -> St
   if days_left > 0 { :notice_running(days_left) } else { :enforceable }
 }
 
+// Returns the days on which the declared stage, or what's enforceable, may change.
+pub fn Council.turning_days(self, notice_days: Size) -> Set<Day> {
+  var days = Set.of(@declarations.keys())
+  days.extend(@notices.filter_map(notice => Day.of(notice.day + notice_days)))
+  days
+}
+
 // Returns the day since which this stage or a stricter one has been declared without a break.
 fn Council.imposed_on(self, stage: Stage, today: Day) -> Day? {
   claim if result is some(day) { day <= today }

@@ -12,21 +12,31 @@ import ./zones { Zone }
 
 // Replays reservoir readings and council declarations into drought stages.
 type Command =
-  | status(plan: cli.File, events: EventFiles, Options)  // show a day's stages, uses and triggers
+  // show a day's stages, uses and triggers
+  | status(plan: cli.File, events: EventFiles, StatusOptions)
+  // list the days when a stage changed
+  | history(plan: cli.File, events: EventFiles, HistoryOptions)
 
 type EventFiles = List<cli.File> where it.size > 0
 
-data Options {
+data StatusOptions {
   on: time.Date?,  // the day to report on, if it isn't today
   zone: Text?,     // report on this zone alone
   holder: Text?,   // apply this holder's exemptions
 }
 
+data HistoryOptions {
+  through: time.Date?,  // the last day to include, if it isn't today
+  zone: Text?,          // report on this zone alone
+}
+
 Command is cli.Cli
 
-Options is cli.Cli {
+StatusOptions is cli.Cli {
   on as "--on DATE", zone as "--zone NAME", holder as "--holder NAME"
 }
+
+HistoryOptions is cli.Cli { through as "--through DATE", zone as "--zone NAME" }
 
 table Problem | exit_code: u8 {
   bad_record  | 1
@@ -72,28 +82,48 @@ fn replay_files(plan: Plan, files: [cli.File]) -> Map<Text, Zone> {
 
 fn local_date() -> time.Date {
   here = time_zones.local(system.time_zone()) catch _ {
-    stop(:cannot_run, "the time zone is unknown, so give the date with --on")
+    stop(:cannot_run, "the time zone is unknown, so give the date as an option")
   }
 
   here.to_local(Clock.now()).date
 }
 
-fn run(command: Command) {
-  :status(plan_file, event_files, options) = command
+// Prints a page for the zone that's wanted, or else for every zone.
+fn print_pages(
+  plan_file: cli.File,
+  event_files: [cli.File],
+  wanted: Text?,
+  page: fn(Plan, Str, Zone) -> Text,
+) {
   plan = read_plan(plan_file)
-  if options.zone is some(name) and not plan.zones.has(name) {
+  if wanted is some(name) and not plan.zones.has(name) {
     stop(:cannot_run, "the plan has no zone named {name}")
   }
 
-  date = options.on else local_date()
   var pages = List<Text>()
   for name, zone in replay_files(plan, event_files) {
-    if options.zone is some(wanted) and wanted != name { continue }
-    pages.push(report.status(plan, name, zone, options.holder, date))
+    if wanted is none or wanted == name { pages.push(page(plan, name, zone)) }
   }
 
   io.with_stdout(add => add(pages.join("\n"))) catch e {
     stop(:output_lost, "the output is incomplete: {e}")
+  }
+}
+
+fn run(command: Command) {
+  match command {
+    :status(plan_file, event_files, options) => {
+      date = options.on else local_date()
+      print_pages(plan_file, event_files, options.zone, (plan, name, zone) => {
+        report.status(plan, name, zone, options.holder, date)
+      })
+    }
+    :history(plan_file, event_files, options) => {
+      date = options.through else local_date()
+      print_pages(plan_file, event_files, options.zone, (plan, name, zone) => {
+        report.history(plan, name, zone, date)
+      })
+    }
   }
 }
 

@@ -88,6 +88,27 @@ test "with no options, status is for every zone, today" with scenarios {
   })
 }
 
+test "history lists the days when a stage changed" with scenarios {
+  with_demo(() => {
+    expect run_command("history plan readings council --through 2027-06-30").stdout == """
+      Zone north through 2027-06-30
+        date        storage  recommended  declared  enforceable
+        2027-06-05  watch    watch        normal    normal
+        2027-06-06  watch    watch        watch     normal
+        2027-06-09  watch    watch        watch     watch
+        2027-06-11  warning  warning      watch     watch
+        2027-06-12  warning  warning      warning   watch
+        2027-06-16  warning  warning      warning   warning
+        2027-06-26  watch    watch        warning   warning
+        2027-06-28  watch    watch        watch     watch
+
+      Zone harbor through 2027-06-30
+        always normal
+
+      """
+  })
+}
+
 fn refused(exit_code: u8, message: Str) -> CommandResult {
   CommandResult { exit_code, stderr: "drought: {message}\n" }
 }

@@ -21,6 +21,25 @@ pub fn status(plan: Plan, name: Str, zone: Zone, holder: Text?, date: time.Date)
   sections.join("\n")
 }
 
+pub fn history(plan: Plan, name: Str, zone: Zone, date: time.Date) -> Text {
+  title = "Zone {name} through {date}"
+  changes = zone.history(date)
+  if changes.is_empty() { return section(title, [["always {plan.stages[0]}"]]) }
+
+  var rows: List<List<Text>> = [["date", "storage", "recommended", "declared", "enforceable"]]
+  for change in changes {
+    now = change.status
+    var row: List<Text> = ["{change.date}"]
+    for stage in [now.storage, now.recommended, now.declared, now.enforceable] {
+      row.push(plan.stages[stage])
+    }
+
+    rows.push(row)
+  }
+
+  section(title, rows)
+}
+
 fn stage_rows(plan: Plan, status: Status) -> List<List<Text>> {
   var recommended = plan.stages[status.recommended]
   if status.storage != status.recommended {

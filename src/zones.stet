@@ -8,7 +8,7 @@ import ./easing { Easing }
 import ./plan { Use }
 import ./rulings { Exemption, Question, Ruling }
 import ./seasons { Storage }
-import ./stages { Day, Spell, Stage }
+import ./stages { Day, Spell, Stage, always_normal }
 
 pub data Zone { advisor: Advisor, council: Council, exemptions: List<Exemption> = [] }
 
@@ -19,6 +19,8 @@ pub data Status {
   declared: Stage,
   enforceable: Stage,  // the strictest stage whose bans can be enforced
 }
+
+pub data Change { date: time.Date, status: Status }
 
 pub data SourceStatus {
   source: Text,
@@ -52,6 +54,36 @@ pub fn Zone.status(self, date: time.Date) -> Status {
     declared: declared.stage,
     enforceable: @enforceable_stage(declared.stage, day),
   }
+}
+
+// Returns each day, up to and including the date, whose status differs from the day before's.
+pub fn Zone.history(self, date: time.Date) -> List<Change> {
+  today = date.day_number()
+  spells = @advisor.storage_spells(today)
+  turning_days = @council.turning_days(@advisor.periods.notice_days)
+  first_day = min(@advisor.first_day(today), turning_days.keys().min() else today)
+
+  var changes = List<Change>(), declared = always_normal
+  var status = Status { storage: 0, recommended: 0, declared: 0, enforceable: 0 }
+  for day in first_day..=today {
+    yesterday = status
+
+    // The council's record takes a search, so it's only consulted when its answers may change.
+    if turning_days.has(day) {
+      declared = @council.declared(day)
+      status.declared = declared.stage
+      status.enforceable = @enforceable_stage(declared.stage, day)
+    }
+
+    storage = spells[spells.partition_point(spell => spell.since <= day) - 1]
+    status.storage = storage.stage
+    status.recommended = @advisor.recommend(storage, declared, day)
+    if status != yesterday {
+      changes.push(Change { date: time.Date.from_day_number(day), status })
+    }
+  }
+
+  changes
 }
 
 // With no holder, the ruling is for the general public.
