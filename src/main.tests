@@ -75,16 +75,25 @@ test "easing is recommended a full period after the missing reading" with scenar
   })
 }
 
+test "status shows when the recommendation is held up by the declared stage" with scenarios {
+  with_demo(() => {
+    write_file("extra", "2027-06-20 declare harbor emergency\n")
+    expect status("extra --zone harbor --on 2027-06-30")
+      .contains("recommended  warning (storage alone calls for normal)\n")
+  })
+}
+
 test "a period may run past the end of the calendar" with scenarios {
   with_demo(() => {
     expect status("--zone north --on 9999-12-30").contains("earliest  7 days after 9999-12-30")
   })
 }
 
-test "with no options, status is for every zone, today" with scenarios {
+test "with no options, a report is for every zone, today" with scenarios {
   with_demo(() => {
     expect status("").lines().filter(line => line.starts_with("Zone "))
       == ["Zone north on 2027-03-01", "Zone harbor on 2027-03-01"]
+    expect run_command("history plan readings").stdout.starts_with("Zone north through 2027-03-01")
   })
 }
 

@@ -30,3 +30,9 @@ for zone in EAST-14 WEST+12; do
   TZ=$zone "$PROGRAM" status plan.json events > out
   grep -qxF "Zone town on $before" out || expect_line "Zone town on $(TZ=$zone date +%F)"
 done
+
+# An unknown time zone is refused, since a guess could give the wrong day's bans.
+code=0
+TZ=Nowhere/Land "$PROGRAM" status plan.json events > out 2>&1 || code=$?
+[ "$code" = 2 ]
+expect_line 'drought: the time zone is unknown, so give the date as an option'
