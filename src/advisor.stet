@@ -2,6 +2,8 @@
 //
 // The *storage stage* follows the readings alone. The recommended stage is the same, unless the
 // council has declared a stricter one, which then has to be eased out of just as slowly.
+pub module
+
 import ./gauge { Gauge }
 import ./plan { Periods }
 import ./stages { Day, Spell, Stage, always_normal }

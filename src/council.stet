@@ -1,4 +1,6 @@
 // What the council has declared and announced for one zone, and so which bans can be enforced.
+pub module
+
 import ./stages { Day, Spell, Stage, always_normal }
 
 // A notice announces the bans of its stage and of every milder one.

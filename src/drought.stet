@@ -1,4 +1,6 @@
 // The library's way in: replays events against a plan, to give a record for each zone.
+pub module
+
 import ./advisor { Advisor }
 import ./council { Council, Notice }
 import ./events { Event }
@@ -40,7 +42,7 @@ type Replay { plan: read Plan, gauges: Map<Text, Gauge>, zones: Map<Text, Decisi
 // Returns each zone by its name, in the plan's order. The events may be in any order, but of two
 // readings of a source, or two declarations for a zone, with the same date, the later in the list
 // stands.
-pub fn replay(plan: Plan, events: [Event]) -> Map<Text, Zone> {
+pub fn replay(plan: Plan, events: [Event]) -> Map<Text, Zone> fails RefusedEvent {
   var state = Replay { plan, gauges: Map(), zones: Map() }
   for name, seasons in plan.sources { state.gauges[name] = Gauge.new(name, seasons) }
   for name, _ in plan.zones {

@@ -1,4 +1,6 @@
 // Says what it would take for a zone's next step of easing to be recommended.
+pub module
+
 import time
 import ./advisor { Advisor }
 import ./seasons { Seasons, Storage }

@@ -1,4 +1,6 @@
 // What happened and when, and the lines of text that record it.
+pub module
+
 import time
 import ./seasons { Storage }
 
@@ -22,7 +24,7 @@ pub table Malformed | message: Str {
 }
 
 // Returns none for a blank line, or a comment, which starts with #.
-pub fn parse_line(line: [u8]) -> Event? {
+pub fn parse_line(line: [u8]) -> Event? fails Malformed {
   text = (line.utf8() else fail Malformed.not_utf8).trim()
   if text.is_empty() or text.starts_with("#") { return none }
   words = text.words().list()

@@ -3,6 +3,8 @@
 // A source has a trigger for each stage. It holds on a day when storage was read below that stage's
 // threshold, and is clear on a day when storage was read at or above it. On a day with no reading,
 // it's neither.
+pub module
+
 import time
 import ./seasons { Seasons, Storage }
 import ./stages { Day, Stage }

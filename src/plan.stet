@@ -1,4 +1,6 @@
 // The drought plan: its stages and bans, its sources and their thresholds, and its zones.
+pub module
+
 import json { Json }
 import ./seasons { MonthDay, Season, Seasons, Storage }
 import ./stages { Stage }
@@ -46,12 +48,12 @@ pub type Plan {
   pub readonly zones: Map<Text, List<Text>>,
 }
 
-pub fn Plan.from_json(source: [u8]) -> Plan {
+pub fn Plan.from_json(source: [u8]) -> Plan fails InvalidPlan {
   // A misspelled field is refused, so that a rule can't go missing unnoticed.
   Plan.new(json.decode_strict<Draft>(source) catch e { refuse(e.public_message()) })
 }
 
-pub fn Plan.new(draft: Draft) -> Plan {
+pub fn Plan.new(draft: Draft) -> Plan fails InvalidPlan {
   listed_stages = draft.stages.map(stage => stage.name)
   if listed_stages.has(normal) { refuse("stages: {normal} is built in, and can't be listed") }
   check_names("stages", listed_stages)

@@ -1,4 +1,6 @@
 // Decides whether someone may use water in a given way.
+pub module
+
 import time
 import ./council { Council }
 import ./plan { Use }

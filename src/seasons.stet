@@ -1,4 +1,6 @@
 // A source's storage thresholds, which change with the season.
+pub module
+
 import time
 import ./stages { Stage }
 

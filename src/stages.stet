@@ -1,4 +1,6 @@
 // The terms that the other modules share.
+pub module
+
 import time
 
 // Stage 0 is normal supply, and each higher number is stricter.
@@ -10,7 +12,7 @@ pub type Day = time.DayNumber
 pub data Spell { stage: Stage, since: Day }
 
 // Every zone starts out like this.
-pub const always_normal = Spell {
+pub const always_normal: Spell = Spell {
   stage: 0,
   since: time.Date { year: 0, month: 1, day: 1 }.day_number(),
 }

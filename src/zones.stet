@@ -1,6 +1,8 @@
 // One supply zone's whole record, and the questions that can be asked of it.
 //
 // Each answer is as of the end of the given date. Nothing dated later plays a part in it.
+pub module
+
 import time
 import ./advisor { Advisor }
 import ./council { Council }
@@ -37,6 +39,7 @@ pub fn Zone.status(self, date: time.Date) -> Status {
     if @advisor.is_triggered(stage, today) { result.recommended >= stage }
   }
 
+  claim result.declared == @council.declared(today).stage
   claim result.recommended >= result.declared - 1
   claim if result.recommended < result.declared {
     @advisor.stayed_clear(result.declared, today, @advisor.periods.recovery_days)
