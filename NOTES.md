@@ -22,3 +22,20 @@
    to one that has been lifted.
 6. An exemption covers its holder, its use and its dates, and nothing else.
 7. Only the council changes the declared stage, and nothing dated later changes a day's answer.
+
+## Other rules
+- An answer is as of the end of its day. Until that day's readings are entered they're missing, so
+  recovery shows as restarted. Entering a reading late repairs the count.
+- Of two readings of a source, or two declarations for a zone, with the same date, the one that's
+  listed later stands.
+- The day on which a stage is reached or declared isn't one of its recovery days.
+- Declaring the same stage again, or repeating a notice, restarts nothing.
+- A dip or a missing reading withdraws advice to ease that the council hasn't yet acted on, until
+  there's been another full recovery period. The storage stage only rises by a trigger.
+- A notice of a milder stage than the declared one announces just the milder bans, and lifts none.
+- While a stricter stage waits for its notice, the bans that were enforceable stay so.
+- An exemption runs from its own date through its last, across changes of stage. It's ended early
+  by changing its line. A holder is one word, and is matched exactly, including its case.
+- A stricter stage's threshold may equal a milder one's, but can't be above it.
+- A season that starts on February 29 starts on March 1 in other years.
+- One faulty event stops the whole replay, even if it's dated after the day that's asked about.
