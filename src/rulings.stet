@@ -20,7 +20,7 @@ pub type Ruling =
 // With no holder, the question is about the general public.
 pub data Question { use: Use, holder: Text?, today: Day }
 
-spec fn is_exempt(question: Question, exemptions: [Exemption]) -> Bool {
+pub spec fn is_exempt(question: Question, exemptions: [Exemption]) -> Bool {
   any exemption in exemptions {
     exemption.use == question.use.name
       and exemption.from <= question.today <= exemption.through

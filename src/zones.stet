@@ -39,6 +39,7 @@ pub fn Zone.status(self, date: time.Date) -> Status {
     if @advisor.is_triggered(stage, today) { result.recommended >= stage }
   }
 
+  claim @advisor.storage_spells(today).last()?.stage == result.storage
   claim result.declared == @council.declared(today).stage
   claim result.recommended >= result.declared - 1
   claim if result.recommended < result.declared {
@@ -90,7 +91,13 @@ pub fn Zone.history(self, date: time.Date) -> List<Change> {
 }
 
 // With no holder, the ruling is for the general public.
-pub fn Zone.rule_on(self, use: Use, take holder: Text?, date: time.Date) -> Ruling {
+pub fn Zone.rule_on(self, use: Use, holder: Text?, date: time.Date) -> Ruling {
+  spec asked = Question { use, holder, today: date.day_number() }
+  claim (result is :banned)
+    == (use.banned_from is some(stage)
+      and @council.may_enforce(stage, asked.today, @advisor.periods.notice_days)
+      and not rulings.is_exempt(asked, @exemptions))
+
   question = Question { use, holder, today: date.day_number() }
   rulings.rule_on(question, @council, @exemptions, @advisor.periods.notice_days)
 }
