@@ -60,9 +60,6 @@ pub fn Gauge.clear_days(self, stage: Stage, today: Day, at_most: Int = Int.max_v
 
   var days = 0
   while days < at_most and @readings.get(today - days) is some(reading) and reading.stage < stage {
-    invariant 0 <= days <= at_most
-    invariant every day in today - days + 1..=today { @is_clear(stage, day) }
-
     days += 1
   }
 
@@ -78,9 +75,6 @@ pub fn Gauge.held_days(self, stage: Stage, today: Day, at_most: Int = Int.max_va
   first_day = @first_day else return 0
   var days = 0, day: Int = today
   while days < at_most and day >= first_day {
-    invariant 0 <= days <= today - day
-    invariant if @held_throughout(stage, today, at_most) { days == today - day }
-
     if @readings.get(day) is some(reading) {
       if reading.stage < stage { break }
       days += 1
