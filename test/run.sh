@@ -36,3 +36,19 @@ code=0
 TZ=Nowhere/Land "$PROGRAM" status plan.json events > out 2>&1 || code=$?
 [ "$code" = 2 ]
 expect_line 'drought: the time zone is unknown, so give the date as an option'
+
+# A report that can't be written mustn't look like a success. Here standard output is closed.
+for command in status history; do
+  code=0
+  "$PROGRAM" "$command" plan.json events 2> out >&- || code=$?
+  [ "$code" = 3 ]
+  expect_line 'drought: the output is incomplete: "standard output": the system reported an error'
+done
+
+# And here the disk is full, on a system that has a device for that.
+if [ -c /dev/full ]; then
+  code=0
+  "$PROGRAM" status plan.json events 2> out > /dev/full || code=$?
+  [ "$code" = 3 ]
+  expect_line 'drought: the output is incomplete: "standard output": the disk is full'
+fi
