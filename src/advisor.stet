@@ -29,6 +29,12 @@ pub spec fn Advisor.is_triggered(self, stage: Int, today: Int) -> Bool {
   any gauge in @gauges { gauge.held_throughout(stage, today, @periods.trigger_days) }
 }
 
+// Whether some source's trigger for the stage has held for the trigger period, which a missing
+// reading only pauses.
+pub spec fn Advisor.calls_for(self, stage: Int, today: Int) -> Bool {
+  any gauge in @gauges { gauge.calls_for(stage, today, @periods.trigger_days) }
+}
+
 // Returns how many days of the spell's recovery period are done. The day it began isn't one.
 pub fn Advisor.recovery_days(self, spell: Spell, today: Day) -> Int {
   require spell.since <= today
@@ -56,13 +62,23 @@ fn Advisor.eased_stage(self, spell: Spell, today: Day) -> Stage {
 fn Advisor.next_stage(self, spell: Spell, today: Day) -> Stage {
   require spell.since <= today
 
-  claim if result < spell.stage { result == spell.stage - 1 and @has_recovered(spell, today) }
-  claim if result > spell.stage {
-    any gauge in @gauges { gauge.holds(result, today) }
+  // It eases by one stage, as soon as it has recovered and no sooner.
+  claim result >= spell.stage - 1
+  claim (result < spell.stage) == (spell.stage > 0 and @has_recovered(spell, today))
+
+  // It tightens to the strictest stage that's called for, and for no other reason.
+  claim if result > spell.stage { @calls_for(result, today) }
+  claim every stage: Stage {
+    if @calls_for(stage, today) or @is_triggered(stage, today) { result >= stage }
   }
 
-  claim every stage: Stage {
-    if @is_triggered(stage, today) { result >= stage }
+  // A dip that's shorter than the trigger period tightens nothing.
+  claim if result > spell.stage {
+    any gauge in @gauges {
+      gauge.holds(result, today) and every day in today - @periods.trigger_days + 1..=today {
+        not gauge.is_clear(result, day)
+      }
+    }
   }
 
   var stage = @eased_stage(spell, today)

@@ -7,7 +7,7 @@ pub module
 
 import time
 import ./seasons { Seasons, Storage }
-import ./stages { Day, Stage }
+import ./stages { Day, Stage, calendar_start }
 
 // `stage` is the strictest stage whose threshold the storage was below.
 pub data Reading { storage: Storage, stage: Stage }
@@ -50,6 +50,22 @@ pub spec fn Gauge.held_throughout(self, stage: Int, today: Int, days: Int) -> Bo
   every day in today - days + 1..=today { @holds(stage, day) }
 }
 
+// On how many days the trigger has held since it was last clear.
+pub spec fn Gauge.days_held(self, stage: Int, today: Int) -> Int {
+  decreases today - calendar_start + 1
+
+  claim result >= 0
+  claim every day in today - result + 1..=today { not @is_clear(stage, day) }
+
+  if today < calendar_start or @is_clear(stage, today) { return 0 }
+  @days_held(stage, today - 1) + if @holds(stage, today) { 1 } else { 0 }
+}
+
+// Whether the trigger holds today, and has held for the whole trigger period.
+pub spec fn Gauge.calls_for(self, stage: Int, today: Int, trigger_days: Int) -> Bool {
+  @holds(stage, today) and @days_held(stage, today) >= trigger_days
+}
+
 // Returns how many days in a row, ending today, the trigger has been clear.
 pub fn Gauge.clear_days(self, stage: Stage, today: Day, at_most: Int = Int.max_value()) -> Int {
   require at_most >= 0
@@ -70,11 +86,15 @@ pub fn Gauge.clear_days(self, stage: Stage, today: Day, at_most: Int = Int.max_v
 // counted, but doesn't restart the count either, so a faulty gauge can't put off tightening
 // forever.
 pub fn Gauge.held_days(self, stage: Stage, today: Day, at_most: Int = Int.max_value()) -> Int {
+  claim result == min(@days_held(stage, today), max(at_most, 0))
   claim if @held_throughout(stage, today, at_most) { result >= at_most }
 
+  proof nothing_held_before_first_day(self, stage, today)
   first_day = @first_day else return 0
   var days = 0, day: Int = today
   while days < at_most and day >= first_day {
+    invariant days + @days_held(stage, day) == @days_held(stage, today)
+
     if @readings.get(day) is some(reading) {
       if reading.stage < stage { break }
       days += 1
@@ -83,6 +103,7 @@ pub fn Gauge.held_days(self, stage: Stage, today: Day, at_most: Int = Int.max_va
     day -= 1
   }
 
+  proof nothing_held_before_first_day(self, stage, day)
   days
 }
 
@@ -90,7 +111,11 @@ pub fn Gauge.held_days(self, stage: Stage, today: Day, at_most: Int = Int.max_va
 pub fn Gauge.triggered_stage(self, today: Day, trigger_days: Int) -> Stage {
   require trigger_days >= 1
 
-  claim result == 0 or @holds(result, today)
+  claim result == 0 or @calls_for(result, today, trigger_days)
+  claim every stage: Stage {
+    if @calls_for(stage, today, trigger_days) { result >= stage }
+  }
+
   claim every stage: Stage {
     if @held_throughout(stage, today, trigger_days) { result >= stage }
   }
@@ -109,4 +134,12 @@ pub fn Gauge.latest(self, today: Day) -> (Day, Reading)? {
   }
 
   none
+}
+
+proof fn nothing_held_before_first_day(gauge: Gauge, stage: Int, day: Int) {
+  decreases day - calendar_start + 1
+
+  claim if day < (gauge.first_day else (day + 1)) { gauge.days_held(stage, day) == 0 }
+
+  if day >= calendar_start { nothing_held_before_first_day(gauge, stage, day - 1) }
 }

@@ -11,8 +11,7 @@ pub type Day = time.DayNumber
 // A stage, and the day on which the zone reached it.
 pub data Spell { stage: Stage, since: Day }
 
+pub const calendar_start: Day = time.Date { year: 0, month: 1, day: 1 }.day_number()
+
 // Every zone starts out like this.
-pub const always_normal: Spell = Spell {
-  stage: 0,
-  since: time.Date { year: 0, month: 1, day: 1 }.day_number(),
-}
+pub const always_normal: Spell = Spell { stage: 0, since: calendar_start }
