@@ -6,7 +6,7 @@ pub module
 
 import ./gauge { Gauge }
 import ./plan { Periods }
-import ./stages { Day, Spell, Stage, always_normal }
+import ./stages { Day, Spell, Stage, always_normal, calendar_start }
 
 // Zones that have a source in common share its gauge.
 pub data Advisor { gauges: List<Frozen<Gauge>>, periods: Periods } where not gauges.is_empty()
@@ -89,9 +89,27 @@ fn Advisor.next_stage(self, spell: Spell, today: Day) -> Stage {
   stage
 }
 
+// The storage stage on a day, if `next_stage` is taken on every day since the calendar began.
+pub spec fn Advisor.spell_on(self, today: Int) -> Spell {
+  decreases today - calendar_start + 1
+
+  claim result.since <= max(today, calendar_start)
+
+  day = Day.of(today) else return always_normal
+  before = @spell_on(today - 1)
+  stage = @next_stage(before, day)
+  if stage == before.stage { before } else { Spell { stage, since: day } }
+}
+
 // Returns each spell of the storage stage in order, ending with today's.
 pub fn Advisor.storage_spells(self, today: Day) -> List<Spell> {
   claim result.size > 0 and every spell in result { spell.since <= today }
+
+  // Each spell is the storage stage from its own first day until the next one's.
+  claim result[0] == always_normal and result[result.size - 1] == @spell_on(today)
+  claim every i in 1..result.size {
+    every day in result[i - 1].since..result[i].since { result[i - 1] == @spell_on(day) }
+  }
 
   // It eases by one stage at a time, and each step takes a recovery period of its own.
   claim every i in 1..result.size {
@@ -105,7 +123,19 @@ pub fn Advisor.storage_spells(self, today: Day) -> List<Spell> {
   }
 
   var spells: List<Spell> = [always_normal]
-  for day in @first_day(today)..=today {
+  first_day = @first_day(today)
+  proof normal_until_read(self, first_day - 1)
+  for day in first_day..today + 1 {
+    invariant spells.size > 0 and spells[0] == always_normal
+    invariant spells[spells.size - 1] == @spell_on(day - 1)
+    invariant every past in spells[spells.size - 1].since..day {
+      spells[spells.size - 1] == @spell_on(past)
+    }
+
+    invariant every i in 1..spells.size {
+      every past in spells[i - 1].since..spells[i].since { spells[i - 1] == @spell_on(past) }
+    }
+
     current = spells[spells.size - 1]
     stage = @next_stage(current, day)
     if stage != current.stage { spells.push(Spell { stage, since: day }) }
@@ -117,6 +147,9 @@ pub fn Advisor.storage_spells(self, today: Day) -> List<Spell> {
 // Returns the day of the zone's first reading, or today if there hasn't been one.
 pub fn Advisor.first_day(self, today: Day) -> Day {
   claim result <= today
+  claim every gauge in @gauges {
+    every day, _ in gauge.readings { result <= day }
+  }
 
   var first = today
   for gauge in @gauges { first = min(first, gauge.first_day else today) }
@@ -153,4 +186,16 @@ pub proof fn rain_alone_lifts_nothing(
   claim if after < before {
     advisor.stayed_clear(before, today, advisor.periods.recovery_days)
   }
+}
+
+proof fn normal_until_read(advisor: Advisor, today: Int) {
+  require every gauge in advisor.gauges {
+    every day, _ in gauge.readings { today < day }
+  }
+
+  decreases today - calendar_start + 1
+
+  claim advisor.spell_on(today) == always_normal
+
+  if today >= calendar_start { normal_until_read(advisor, today - 1) }
 }
