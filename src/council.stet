@@ -1,7 +1,7 @@
 // What the council has declared and announced for one zone, and so which bans can be enforced.
 pub module
 
-import ./stages { Day, Spell, Stage, always_normal }
+import ./stages { Day, Spell, Stage, always_normal, calendar_end, calendar_start }
 
 // A notice announces the bans of its stage and of every milder one.
 pub data Notice { day: Day, stage: Stage }
@@ -45,16 +45,35 @@ pub spec fn Council.may_enforce(self, stage: Int, today: Int, notice_days: Int) 
   }
 }
 
+// The declared stage on a day. Nothing changes it but a declaration of another stage on that day.
+pub spec fn Council.spell_on(self, today: Int) -> Spell {
+  decreases today - calendar_start + 1
+
+  claim result.since <= max(today, calendar_start)
+
+  day = Day.of(today) else return always_normal
+  before = @spell_on(today - 1)
+  stage = @declarations.get(day) else before.stage
+  if stage == before.stage { before } else { Spell { stage, since: day } }
+}
+
 // Returns the stage that stands declared. Declaring the same stage again doesn't restart its spell.
 pub fn Council.declared(self, today: Day) -> Spell {
+  claim result == @spell_on(today)
   claim result.since <= today
   claim result.stage == 0 or @stays_declared(result.stage, result.since, today)
   claim not @stays_declared(result.stage + 1, today, today)
 
+  proof spell_lasts(self, calendar_start - 1, today)
   latest = @last_declaration(today, _ => true) else return always_normal
   stage = @declarations[latest]
   other = @last_declaration(today, declared => declared != stage)
-  Spell { stage, since: @first_declaration(other, today) else panic("the latest is in that span") }
+  if stage == 0 and other is none { return always_normal }
+
+  since = @first_declaration(other, today) else panic("the latest is in that span")
+  proof spell_lasts(self, other else (calendar_start - 1), since - 1)
+  proof spell_lasts(self, since, today)
+  Spell { stage, since }
 }
 
 pub fn Council.standing(self, stage: Stage, today: Day, notice_days: Size) -> Standing {
@@ -144,4 +163,17 @@ fn Council.first_notice(self, stage: Stage, from: Day, through: Day) -> Day? {
   }
 
   first
+}
+
+proof fn spell_lasts(council: Council, from: Int, through: Int) {
+  require from <= through <= calendar_end
+  decreases through - from
+
+  claim if every day, stage in council.declarations {
+    if from < day <= through { stage == council.spell_on(from).stage }
+  } {
+    council.spell_on(through) == council.spell_on(from)
+  }
+
+  if from < through { spell_lasts(council, from, through - 1) }
 }

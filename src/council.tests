@@ -51,3 +51,8 @@ test "a notice of a stage that isn't declared is refused" {
   expect not council.announce(each(Notice { day: 9, stage: 1 }, Notice { day: 10, stage: 2 }))
   expect council.notices.is_empty()
 }
+
+test "declaring normal in a zone that's always been normal changes nothing" {
+  expect council_of([(10, 0)], []).declared(20) == always_normal
+  expect council_of([(5, 1), (10, 0)], []).declared(20) == Spell { stage: 0, since: 10 }
+}

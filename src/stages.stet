@@ -12,6 +12,7 @@ pub type Day = time.DayNumber
 pub data Spell { stage: Stage, since: Day }
 
 pub const calendar_start: Day = time.Date { year: 0, month: 1, day: 1 }.day_number()
+pub const calendar_end: Day = time.Date { year: 9999, month: 12, day: 31 }.day_number()
 
 // Every zone starts out like this.
 pub const always_normal: Spell = Spell { stage: 0, since: calendar_start }
