@@ -32,8 +32,36 @@ pub data SourceStatus {
 
 pub data Trigger { stage: Stage, threshold: Storage, held_days: Int, clear_days: Int }
 
+// The storage stage, or the declared one if that's stricter, less one while it stands recovered.
+pub spec fn Zone.recommended_on(self, today: Int) -> Int {
+  declared = @council.spell_on(today)
+  steps = if @advisor.has_recovered(declared, today) { 1 } else { 0 }
+  max(@advisor.spell_on(today).stage, declared.stage - steps)
+}
+
+// Whether the bans of this stage and each milder one can be enforced, and no others.
+pub spec fn Zone.enforces_up_to(self, strictest: Stage, today: Int) -> Bool {
+  every stage: Stage {
+    if stage > 0 {
+      @council.may_enforce(stage, today, @advisor.periods.notice_days) == (stage <= strictest)
+    }
+  }
+}
+
+// Whether this is the day's status. No two statuses are.
+pub spec fn Zone.has_status(self, status: Status, today: Int) -> Bool {
+  status.storage == @advisor.spell_on(today).stage
+    and status.recommended == @recommended_on(today)
+    and status.declared == @council.spell_on(today).stage
+    and @enforces_up_to(status.enforceable, today)
+}
+
 pub fn Zone.status(self, date: time.Date) -> Status {
   spec today = date.day_number()
+
+  claim @has_status(result, today)
+  claim result.storage <= result.recommended <= max(result.storage, result.declared)
+  claim result.enforceable <= result.declared
 
   claim every stage: Stage {
     if @advisor.is_triggered(stage, today) { result.recommended >= stage }
@@ -133,6 +161,10 @@ fn Zone.storage_spell(self, today: Day) -> Spell {
 }
 
 fn Zone.enforceable_stage(self, declared: Stage, today: Day) -> Stage {
+  proved require not @council.stays_declared(declared + 1, today, today)
+
+  claim result <= declared and @enforces_up_to(result, today)
+
   for stage in reverse 1..=declared {
     if @council.standing(stage, today, @advisor.periods.notice_days) is :enforceable {
       return stage
