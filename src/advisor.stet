@@ -107,6 +107,7 @@ pub fn Advisor.storage_spells(self, today: Day) -> List<Spell> {
 
   // Each spell is the storage stage from its own first day until the next one's.
   claim result[0] == always_normal and result[result.size - 1] == @spell_on(today)
+  claim every day in result[result.size - 1].since..today { @spell_on(day) == @spell_on(today) }
   claim every i in 1..result.size {
     every day in result[i - 1].since..result[i].since { result[i - 1] == @spell_on(day) }
   }
@@ -188,7 +189,7 @@ pub proof fn rain_alone_lifts_nothing(
   }
 }
 
-proof fn normal_until_read(advisor: Advisor, today: Int) {
+pub proof fn normal_until_read(advisor: Advisor, today: Int) {
   require every gauge in advisor.gauges {
     every day, _ in gauge.readings { today < day }
   }

@@ -89,6 +89,11 @@ pub fn Council.standing(self, stage: Stage, today: Day, notice_days: Size) -> St
 
 // Returns the days on which the declared stage, or what's enforceable, may change.
 pub fn Council.turning_days(self, notice_days: Size) -> Set<Day> {
+  claim every day, _ in @declarations { result.has(day) }
+  claim every notice in @notices {
+    if Day.of(notice.day + notice_days) is some(day) { result.has(day) }
+  }
+
   var days = Set.of(@declarations.keys())
   days.extend(@notices.filter_map(notice => Day.of(notice.day + notice_days)))
   days
@@ -165,7 +170,7 @@ fn Council.first_notice(self, stage: Stage, from: Day, through: Day) -> Day? {
   first
 }
 
-proof fn spell_lasts(council: Council, from: Int, through: Int) {
+pub proof fn spell_lasts(council: Council, from: Int, through: Int) {
   require from <= through <= calendar_end
   decreases through - from
 

@@ -10,7 +10,7 @@ import ./easing { Easing }
 import ./plan { Use }
 import ./rulings { Exemption, Question, Ruling }
 import ./seasons { Storage }
-import ./stages { Day, Spell, Stage, always_normal }
+import ./stages { Day, Spell, Stage, always_normal, calendar_start }
 
 pub data Zone { advisor: Advisor, council: Council, exemptions: List<Exemption> = [] }
 
@@ -21,6 +21,8 @@ pub data Status {
   declared: Stage,
   enforceable: Stage,  // the strictest stage whose bans can be enforced
 }
+
+pub const all_normal: Status = Status { storage: 0, recommended: 0, declared: 0, enforceable: 0 }
 
 pub data Change { date: time.Date, status: Status }
 
@@ -88,16 +90,49 @@ pub fn Zone.status(self, date: time.Date) -> Status {
   }
 }
 
+// The status that a reader of a history takes a day to have had.
+pub spec fn status_in(history: [Change], day: Int) -> Status {
+  last = history.last() else return all_normal
+  if last.date.day_number() <= day {
+    last.status
+  } else {
+    status_in(history[..history.size - 1], day)
+  }
+}
+
 // Returns each day, up to and including the date, whose status differs from the day before's.
 pub fn Zone.history(self, date: time.Date) -> List<Change> {
+  claim every day in calendar_start..=date.day_number() { @has_status(status_in(result, day), day) }
+
+  // It's in order, stops at the date, and lists no day on which nothing changed.
+  claim every i in 1..result.size {
+    result[i - 1].date.day_number() < result[i].date.day_number()
+  }
+
+  claim every change in result { change.date.day_number() <= date.day_number() }
+  claim every i, change in result {
+    change.status != if i == 0 { all_normal } else { result[i - 1].status }
+  }
+
   today = date.day_number()
   spells = @advisor.storage_spells(today)
   turning_days = @council.turning_days(@advisor.periods.notice_days)
   first_day = min(@advisor.first_day(today), turning_days.keys().min() else today)
 
-  var changes = List<Change>(), declared = always_normal
-  var status = Status { storage: 0, recommended: 0, declared: 0, enforceable: 0 }
-  for day in first_day..=today {
+  prove every day in calendar_start - 1..first_day {
+    @council.spell_on(day) == always_normal and @has_status(all_normal, day)
+  } by {
+    advisor.normal_until_read(@advisor, day)
+    council.spell_lasts(@council, calendar_start - 1, day)
+  }
+
+  var changes = List<Change>(), declared = always_normal, status = all_normal
+  for day in first_day..today + 1 {
+    invariant declared == @council.spell_on(day - 1) and @has_status(status, day - 1)
+    invariant status == (changes.last()?.status else all_normal)
+    invariant every change in changes { change.date.day_number() < day }
+    invariant every past in calendar_start..day { @has_status(status_in(changes, past), past) }
+
     yesterday = status
 
     // The council's record takes a search, so it's only consulted when its answers may change.
@@ -107,9 +142,14 @@ pub fn Zone.history(self, date: time.Date) -> List<Change> {
       status.enforceable = @enforceable_stage(declared.stage, day)
     }
 
+    prove declared == @council.spell_on(day)
+    prove @enforces_up_to(status.enforceable, day)
     storage = spells[spells.partition_point(spell => spell.since <= day) - 1]
+    prove storage == @advisor.spell_on(day)
     status.storage = storage.stage
     status.recommended = @advisor.recommend(storage, declared, day)
+    prove @has_status(status, day)
+    prove time.Date.from_day_number(day).day_number() == day
     if status != yesterday {
       changes.push(Change { date: time.Date.from_day_number(day), status })
     }
