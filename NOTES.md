@@ -12,16 +12,32 @@
    that never happened could make a ban enforceable a year later, with no warning.
 5. **What's recommended when the council is stricter than storage calls for?** The declared stage,
    until it has had a recovery period of its own, and then the one stage below it.
+6. **Does the recommendation follow a council that lowers its own stage early?** Yes, that day, as far
+   as the storage stage. So with no readings, declaring emergency and then normal a day later takes
+   the recommendation from emergency to normal. That easing is the council's act, and not advice.
 
 ## Rules that must always hold
-1. Easing is recommended one stage at a time.
-2. Easing is recommended only after every trigger has stayed clear for the full recovery period.
+1. Easing is recommended one stage at a time. The storage stage never falls by more than one stage in
+   a day, and nor does the recommendation, except on a day when the council lowers the declared
+   stage. On that day the recommendation is the stricter of the new stage and the storage stage.
+2. Easing is recommended only after every trigger has stayed clear for the full recovery period. A
+   stage has *recovered* when that period has passed since the day it was reached or declared, and
+   every source was clear of it on each of the period's days, ending today. The storage stage falls
+   exactly when it has recovered. The recommendation falls below a stage exactly when all these hold:
+   - No trigger calls for that stage or a stricter one today.
+   - Yesterday's storage stage is milder, or is that stage and has recovered.
+   - Today's declared stage is milder, or is that stage and has recovered.
+
+   So it falls with no recovery period only on a day when the council lowers the declared stage, and
+   then only out of stages that storage wasn't calling for.
 3. A day with a missing reading never counts toward recovery.
-4. Once a trigger has held long enough, its stage is recommended that day, however big the jump.
+4. Once a trigger has held long enough, its stage is recommended that day, however big the jump. The
+   storage stage rises no sooner, and for no other reason.
 5. Nobody is held to a ban that hasn't been both declared and announced, with the full notice, or
-   to one that has been lifted.
+   to one that has been lifted. Every other declared ban is enforceable.
 6. An exemption covers its holder, its use and its dates, and nothing else.
 7. Only the council changes the declared stage, and nothing dated later changes a day's answer.
+8. The history gives each day the same stages as that day's status.
 
 ## Other rules
 - An answer is as of the end of its day. Until that day's readings are entered they're missing, so

@@ -69,3 +69,26 @@ test refusal {
   "2027-06-02 notice north watch"                    => "1: watch isn't declared on the date of this notice"
   "2027-06-02 notice north normal"                   => "accepted"
 }
+
+// Returns the harbor's recommended stage on each of June's first ten days, as a digit. Its source
+// is read at each of `storage` in turn.
+fn harbor_advice(storage: [Int], declarations: [(time.Day, Str)]) -> Text {
+  var lines = List<Text>()
+  for index, level in storage { lines.push("{june(index + 1)} reading millbrook {level}") }
+  for (day, stage) in declarations { lines.push("{june(day)} declare harbor {stage}") }
+  harbor = replay_lines(lines.map(line => line[..]))["harbor"]
+  june(1).through(june(10)).map(date => "{harbor.status(date).recommended}").join("")
+}
+
+test "the recommendation follows a council that lowers its stage, but not below the storage stage" {
+  expect harbor_advice([], [(2, "emergency"), (3, "normal")]) == "0300000000"
+  expect harbor_advice([], [(2, "emergency"), (3, "watch")]) == "0311111111"
+  expect harbor_advice([30, 30], [(2, "emergency"), (3, "normal")]) == "0322222222"
+  expect harbor_advice([90, 0, 0], [(2, "emergency"), (3, "normal")]) == "0333333333"
+}
+
+test "neither rain nor the council hurries a zone out of an emergency that storage called for" {
+  storage = [0, 0, 90, 90, 90, 90, 90, 90, 90, 90]
+  expect harbor_advice(storage, []) == "0333333322"
+  expect harbor_advice(storage, [(2, "emergency"), (3, "normal")]) == "0333333322"
+}
