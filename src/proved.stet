@@ -1,6 +1,9 @@
 // Rules that compare several of the library's answers. They're proved, and never run.
 import time
-import ./stages { Day, Spell, Stage }
+import ./council { Notice }
+import ./plan { Use }
+import ./rulings { Exemption, Question }
+import ./stages { Day, Spell, Stage, calendar_start }
 import ./zones { Zone }
 
 // Whatever day a history runs through, it gives each day the status that `status` does.
@@ -95,6 +98,111 @@ pub proof fn a_recommendation_lasts(
   }
 
   spells_are_unbroken(zone, earlier.day_number(), yesterday.day_number())
+}
+
+// Whether two zones differ only in what's dated after the day.
+spec fn agree_through(a: Zone, b: Zone, today: Int) -> Bool {
+  same_readings = a.advisor.gauges.size == b.advisor.gauges.size
+    and every i, gauge in a.advisor.gauges {
+      every day: Int {
+        if day <= today {
+          gauge.readings.get(day) == b.advisor.gauges[i].readings.get(day)
+        }
+      }
+    }
+
+  same_declarations = every day: Day {
+    if day <= today {
+      a.council.declarations.get(day) == b.council.declarations.get(day)
+    }
+  }
+
+  same_notices = every notice: Notice {
+    if notice.day <= today {
+      a.council.notices.has(notice) == b.council.notices.has(notice)
+    }
+  }
+
+  same_exemptions = every exemption: Exemption {
+    if exemption.from <= today { a.exemptions.has(exemption) == b.exemptions.has(exemption) }
+  }
+
+  a.advisor.periods == b.advisor.periods
+    and same_readings
+    and same_declarations
+    and same_notices
+    and same_exemptions
+}
+
+// Nothing dated later changes a day's stages, or whether a use is banned on it.
+pub proof fn later_events_change_nothing(
+  a: Zone,
+  b: Zone,
+  date: time.Date,
+  use: Use,
+  holder: Text?,
+) {
+  require agree_through(a, b, date.day_number())
+
+  claim a.status(date) == b.status(date)
+  claim (a.rule_on(use, holder, date) is :banned) == (b.rule_on(use, holder, date) is :banned)
+
+  same_spells(a, b, date.day_number())
+  same_recovery(a, b, date.day_number())
+  same_enforcement(a, b, date.day_number())
+  same_exemption(a, b, Question { use, holder, today: date.day_number() })
+}
+
+proof fn same_exemption(a: Zone, b: Zone, question: Question) {
+  require agree_through(a, b, question.today)
+
+  claim rulings.is_exempt(question, a.exemptions) == rulings.is_exempt(question, b.exemptions)
+}
+
+proof fn same_enforcement(a: Zone, b: Zone, today: Int) {
+  require agree_through(a, b, today)
+
+  spec notice_days = a.advisor.periods.notice_days
+  claim every stage: Stage {
+    a.council.may_enforce(stage, today, notice_days)
+      == b.council.may_enforce(stage, today, notice_days)
+  }
+}
+
+proof fn same_recovery(a: Zone, b: Zone, today: Int) {
+  require agree_through(a, b, today)
+
+  claim every spell: Spell {
+    a.advisor.has_recovered(spell, today) == b.advisor.has_recovered(spell, today)
+  }
+}
+
+proof fn same_days_held(a: Zone, b: Zone, today: Int) {
+  require agree_through(a, b, today)
+  decreases today - calendar_start + 1
+
+  claim every i, gauge in a.advisor.gauges {
+    every stage: Stage {
+      gauge.days_held(stage, today) == b.advisor.gauges[i].days_held(stage, today)
+    }
+  }
+
+  if today >= calendar_start { same_days_held(a, b, today - 1) }
+}
+
+proof fn same_spells(a: Zone, b: Zone, today: Int) {
+  require agree_through(a, b, today)
+  decreases today - calendar_start + 1
+
+  claim a.advisor.spell_on(today) == b.advisor.spell_on(today)
+  claim a.council.spell_on(today) == b.council.spell_on(today)
+
+  if today >= calendar_start { same_spells(a, b, today - 1) }
+  same_recovery(a, b, today)
+  same_days_held(a, b, today)
+  prove every stage: Stage {
+    a.advisor.calls_for(stage, today) == b.advisor.calls_for(stage, today)
+  }
 }
 
 proof fn spells_are_unbroken(zone: Zone, earlier: Day, today: Day) {
