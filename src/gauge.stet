@@ -20,6 +20,13 @@ pub type Gauge {
 }
   claim every day, _ in @readings { @first_day is some(first) and first <= day }
 
+  // Every reading is judged by the season of its own day.
+  claim every date: time.Date {
+    if @readings.get(date.day_number()) is some(reading) {
+      reading.stage == @seasons.on(date).stage_at(reading.storage)
+    }
+  }
+
 pub fn Gauge.new(take source: Text, take seasons: Seasons) -> Gauge {
   Gauge { source, seasons, readings: Map(), first_day: none }
 }
@@ -30,6 +37,11 @@ pub fn Gauge.record(edit self, date: time.Date, storage: Storage) {
     == Reading { storage, stage: @seasons.on(date).stage_at(storage) }
   claim every other: Int {
     other == date.day_number() or @readings.get(other) == (old @readings).get(other)
+  }
+
+  prove every other: time.Date { other == date or other.day_number() != date.day_number() } by {
+    time.epoch_day_round_trip(date)
+    time.epoch_day_round_trip(other)
   }
 
   day = date.day_number()

@@ -1,6 +1,7 @@
 // Rules that compare several of the library's answers. They're proved, and never run.
 import time
 import ./council { Notice }
+import ./gauge { Gauge }
 import ./plan { Use }
 import ./rulings { Exemption, Question }
 import ./stages { Day, Spell, Stage, calendar_start }
@@ -11,6 +12,19 @@ pub proof fn history_agrees_with_status(zone: Zone, date: time.Date, through: ti
   require date.day_number() <= through.day_number()
 
   claim zones.status_in(zone.history(through), date.day_number()) == zone.status(date)
+}
+
+// A source is clear of a stage exactly when it was read at or above that day's thresholds for the
+// stage and every stricter one. On any other day when it was read, the trigger holds.
+pub proof fn readings_are_judged_by_their_season(gauge: Gauge, stage: Stage, date: time.Date) {
+  require stage > 0
+
+  spec day = date.day_number()
+  spec thresholds = gauge.seasons.on(date).thresholds
+  claim gauge.is_clear(stage, day)
+    == (gauge.readings.get(day) is some(reading)
+      and every i in stage - 1..thresholds.size { reading.storage >= thresholds[i] })
+  claim gauge.holds(stage, day) == (gauge.readings.has(day) and not gauge.is_clear(stage, day))
 }
 
 // From one day to the next, the storage stage falls by one exactly when it has recovered, and rises

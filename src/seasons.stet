@@ -15,6 +15,10 @@ pub data MonthDay { month: time.Month, day: time.Day }
 
 MonthDay is Ordered
 
+pub spec fn MonthDay.is_before(self, other: MonthDay) -> Bool {
+  @month < other.month or @month == other.month and @day < other.day
+}
+
 pub MonthDay is Shown {
   fn text(self) -> Text { "{@month.zero_pad(2)}-{@day.zero_pad(2)}" }
 }
@@ -42,17 +46,39 @@ pub fn Season.stage_at(self, storage: Storage) -> Stage {
 }
 
 // Each season lasts until the next one starts, and the last runs on into the new year.
-pub type Seasons { in_order: List<Season> } where not in_order.is_empty()
+pub type Seasons { pub readonly in_order: List<Season> } where not in_order.is_empty()
+  claim every later, season in @in_order {
+    every earlier in 0..later { @in_order[earlier].start.is_before(season.start) }
+  }
 
 // Returns none unless the seasons give each day of the year exactly one set of thresholds.
 pub fn Seasons.of(seasons: [Season]) -> Seasons? {
+  claim (result is none)
+    == (seasons.is_empty() or any later, season in seasons {
+      any earlier in 0..later { seasons[earlier].start == season.start }
+    })
+
+  claim if result is some(year) { is_permutation(year.in_order, seasons) }
+
   in_order = seasons.sorted_by(season => season.start)
   starts = Set.of(seasons.map(season => season.start))
   if in_order.is_empty() or starts.size < seasons.size { return none }
   Seasons { in_order }
 }
 
+// How long before the date that day last came round. This only ranks days, so each month counts
+// as 31.
+pub spec fn age(start: MonthDay, date: time.Date) -> Int {
+  ((date.month - start.month) * 31 + date.day - start.day).floor_mod(12 * 31)
+}
+
 pub fn Seasons.on(self, date: time.Date) -> read Season {
+  // It's the season that started most recently, whether that was this year or last.
+  claim @in_order.has(result)
+  claim every season in @in_order {
+    season == result or age(result.start, date) < age(season.start, date)
+  }
+
   today = MonthDay { month: date.month, day: date.day }
   @in_order[@in_order.find_last_where(season => season.start <= today) else (@in_order.size - 1)]
 }
