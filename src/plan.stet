@@ -53,7 +53,60 @@ pub fn Plan.from_json(source: [u8]) -> Plan fails InvalidPlan {
   Plan.new(json.decode_strict<Draft>(source) catch e { refuse(e.public_message()) })
 }
 
+// Whether the season is the drafted one, with each stage's threshold in that stage's place.
+pub spec fn is_drafted(season: Season, draft: DraftSeason, stages: [Text]) -> Bool {
+  season.start == draft.from
+    and season.thresholds.size == stages.size
+    and every i, stage in stages { draft.below.get(stage) == season.thresholds[i] }
+}
+
+// Whether a source has the drafted seasons, and no others.
+pub spec fn are_drafted(seasons: Seasons, drafts: [DraftSeason], stages: [Text]) -> Bool {
+  (every draft in drafts {
+    any season in seasons.in_order { is_drafted(season, draft, stages) }
+  })
+    and every season in seasons.in_order {
+      any draft in drafts { is_drafted(season, draft, stages) }
+    }
+}
+
 pub fn Plan.new(draft: Draft) -> Plan fails InvalidPlan {
+  spec stage_names = draft.stages.map(stage => stage.name)
+  claim if succeeds {
+    result.periods.trigger_days == draft.trigger_days
+      and result.periods.recovery_days == draft.recovery_days
+      and result.periods.notice_days == draft.notice_days
+  }
+
+  claim if succeeds {
+    result.stages.size > 0 and result.stages[0] == normal and result.stages[1..] == stage_names
+  }
+
+  claim if succeeds { identical(result.zones, draft.zones) }
+  claim if succeeds {
+    every name, drafts in draft.sources {
+      result.sources.get(name) is some(seasons) and are_drafted(seasons, drafts, stage_names)
+    }
+  }
+
+  // A use is banned at a stage exactly when that stage or a milder one lists it, and no ban is
+  // lost.
+  claim if succeeds { result.uses.map(use => use.name) == draft.uses }
+  claim if succeeds {
+    every use in result.uses {
+      every stage in 0..result.stages.size {
+        (use.banned_from is some(first) and first <= stage)
+          == any i in 0..stage { draft.stages[i].bans.has(use.name) }
+      }
+    }
+  }
+
+  claim if succeeds {
+    every stage in draft.stages {
+      every ban in stage.bans { draft.uses.has(ban) }
+    }
+  }
+
   listed_stages = draft.stages.map(stage => stage.name)
   if listed_stages.has(normal) { refuse("stages: {normal} is built in, and can't be listed") }
   check_names("stages", listed_stages)
@@ -75,10 +128,7 @@ pub fn Plan.new(draft: Draft) -> Plan fails InvalidPlan {
   }
 
   var sources = Map<Text, Seasons>()
-  for name, drafts in draft.sources {
-    sources[name] = Seasons.of(drafts.map(season => check_season(name, season, listed_stages)))
-      else refuse("source {name}: needs at least one season, and no two may start on the same day")
-  }
+  for name, drafts in draft.sources { sources[name] = check_seasons(name, drafts, listed_stages) }
 
   var stages: List<Text> = [normal]
   stages.extend(listed_stages)
@@ -115,7 +165,19 @@ fn check_names(place: Str, names: [Text]) {
   }
 }
 
+fn check_seasons(source: Str, drafts: [DraftSeason], stages: [Text]) -> Seasons {
+  claim if succeeds { are_drafted(result, drafts, stages) }
+
+  Seasons.of(drafts.map(draft => check_season(source, draft, stages)))
+    else refuse("source {source}: needs at least one season, and no two may start on the same day")
+}
+
 fn check_season(source: Str, draft: DraftSeason, stages: [Text]) -> Season {
+  claim if succeeds { is_drafted(result, draft, stages) }
+  claim if succeeds {
+    every i in 1..stages.size { result.thresholds[i] <= result.thresholds[i - 1] }
+  }
+
   place = "source {source}, season {draft.from}"
   for stage, _ in draft.below {
     if not stages.has(stage) { refuse("{place}: {stage} isn't one of the listed stages") }
