@@ -4,10 +4,13 @@ pub module
 import ./advisor { Advisor }
 import ./council { Council, Notice }
 import ./events { Event }
+import ./filing {
+  declaration_in, exemption_in, has_declarations, is_gauge_of, notice_in, reading_in,
+}
 import ./gauge { Gauge }
 import ./plan { Plan }
 import ./rulings { Exemption }
-import ./stages { Stage }
+import ./stages { Day, Stage }
 import ./zones { Zone }
 
 // `index` is the event's position in the list that was replayed.
@@ -43,16 +46,42 @@ type Replay { plan: read Plan, gauges: Map<Text, Gauge>, zones: Map<Text, Decisi
 // readings of a source, or two declarations for a zone, with the same date, the later in the list
 // stands.
 pub fn replay(plan: Plan, events: [Event]) -> Map<Text, Zone> fails RefusedEvent {
-  var state = Replay { plan, gauges: Map(), zones: Map() }
-  for name, seasons in plan.sources { state.gauges[name] = Gauge.new(name, seasons) }
-  for name, _ in plan.zones {
-    state.zones[name] = Decisions { council: Council.new(), exemptions: [] }
+  claim if succeeds { result.keys() == plan.zones.keys() }
+
+  // A zone has the plan's periods, and the readings of the sources that serve it.
+  claim if succeeds {
+    every name, zone in result {
+      zone.advisor.periods == plan.periods
+        and plan.zones.get(name) is some(serving)
+        and zone.advisor.gauges.size == serving.size
+        and every i, source in serving { is_gauge_of(zone.advisor.gauges[i], source, plan, events) }
+    }
   }
 
+  // It has its own declarations, notices and exemptions, and nobody else's.
+  claim if succeeds {
+    every name, zone in result {
+      has_declarations(zone.council, name, plan, events)
+        and zone.council.notices == events.filter_map(event => notice_in(plan, event, name))
+        and zone.exemptions == events.filter_map(event => exemption_in(event, name))
+    }
+  }
+
+  var state = Replay.new(plan)
+
   // Notices go last, since each is checked against the declarations, wherever those are listed.
-  for is_notice_pass in [false, true] {
-    for index, event in events {
-      if (event.kind is :notice(_, _)) != is_notice_pass { continue }
+  for index, event in events {
+    invariant state.has_filed(plan, events[..index], [])
+
+    if event.kind is not :notice(_, _) {
+      state.apply(event) catch reason { fail RefusedEvent { index, reason } }
+    }
+  }
+
+  for index, event in events {
+    invariant state.has_filed(plan, events, events[..index])
+
+    if event.kind is :notice(_, _) {
       state.apply(event) catch reason { fail RefusedEvent { index, reason } }
     }
   }
@@ -60,7 +89,65 @@ pub fn replay(plan: Plan, events: [Event]) -> Map<Text, Zone> fails RefusedEvent
   state.finish()
 }
 
+// Whether it holds the notices that are in `announced`, and the other kinds of event in `events`.
+spec fn Replay.has_filed(self, plan: Plan, events: [Event], announced: [Event]) -> Bool {
+  identical(@plan, plan)
+    and @zones.keys() == plan.zones.keys()
+    and @gauges.keys() == plan.sources.keys()
+    and (every name, gauge in @gauges { is_gauge_of(gauge, name, plan, events) })
+    and every name, zone in @zones {
+      has_declarations(zone.council, name, plan, events)
+        and zone.council.notices == announced.filter_map(event => notice_in(plan, event, name))
+        and zone.exemptions == events.filter_map(event => exemption_in(event, name))
+    }
+}
+
+fn Replay.new(plan: Plan) -> Replay {
+  claim result.has_filed(plan, [], [])
+
+  var gauges = Map<Text, Gauge>(), zones = Map<Text, Decisions>()
+  for name, seasons in plan.sources {
+    invariant every source, gauge in gauges { is_gauge_of(gauge, source, plan, []) }
+
+    gauges[name] = Gauge.new(name, seasons)
+  }
+
+  for name, _ in plan.zones {
+    zones[name] = Decisions { council: Council.new(), exemptions: [] }
+  }
+
+  Replay { plan, gauges, zones }
+}
+
 fn Replay.apply(edit self, event: Event) {
+  claim identical(@plan, old @plan)
+  claim @zones.keys() == (old @zones).keys() and @gauges.keys() == (old @gauges).keys()
+  claim if succeeds {
+    every name, gauge in @gauges {
+      (old @gauges).get(name) is some(before)
+        and gauge.source == before.source
+        and gauge.seasons == before.seasons
+        and every day: Int {
+          gauge.readings.get(day)?.storage
+            == (reading_in(event, name, day) else before.readings.get(day)?.storage)
+        }
+    }
+  }
+
+  claim if succeeds {
+    every name, zone in @zones {
+      (old @zones).get(name) is some(before)
+        and zone.council.notices
+          == before.council.notices + [event].filter_map(each => notice_in(@plan, each, name))
+        and zone.exemptions
+          == before.exemptions + [event].filter_map(each => exemption_in(each, name))
+        and every day: Day {
+          zone.council.declarations.get(day)
+            == (declaration_in(@plan, event, name, day) else before.council.declarations.get(day))
+        }
+    }
+  }
+
   day = event.date.day_number()
   match event.kind {
     :reading(source, storage) => {
@@ -92,12 +179,28 @@ fn Replay.zone_named(self, name: Str) -> edit Decisions fails Refusal {
   @zones.get(name) else fail Refusal.unknown_zone(name)
 }
 
-fn Replay.finish(take self) -> Map<Text, Zone> {
-  var gauges = Map<Text, Frozen<Gauge>>()
-  for name, gauge in take @gauges { gauges[name] = Frozen.of(gauge) }
+// Whether the zone is made of what was gathered under its name, and under those of its sources.
+spec fn Replay.makes(self, name: Text, zone: Zone) -> Bool {
+  @zones.get(name) is some(decisions)
+    and identical(zone.council, decisions.council)
+    and zone.exemptions == decisions.exemptions
+    and zone.advisor.periods == @plan.periods
+    and @plan.zones.get(name) is some(serving)
+    and zone.advisor.gauges.size == serving.size
+    and every i, source in serving {
+      @gauges.get(source) is some(gauge) and identical(zone.advisor.gauges[i], Frozen.of(gauge))
+    }
+}
 
+fn Replay.finish(take self) -> Map<Text, Zone> {
+  claim result.keys() == (old @zones).keys()
+  claim every name, zone in result { (old self).makes(name, zone) }
+
+  gauges = freeze(take @gauges)
   var zones = Map<Text, Zone>()
   for name, decisions in take @zones {
+    invariant every done, zone in zones { (old self).makes(done, zone) }
+
     serving = @plan.zones[name].map(source => gauges[source])
     zones[name] = Zone {
       advisor: Advisor { gauges: serving, periods: @plan.periods },
@@ -107,4 +210,14 @@ fn Replay.finish(take self) -> Map<Text, Zone> {
   }
 
   zones
+}
+
+fn freeze(take gauges: Map<Text, Gauge>) -> Map<Text, Frozen<Gauge>> {
+  claim every name, frozen in result {
+    (old gauges).get(name) is some(gauge) and identical(frozen, Frozen.of(gauge))
+  }
+
+  var all = Map<Text, Frozen<Gauge>>()
+  for name, gauge in take gauges { all[name] = Frozen.of(gauge) }
+  all
 }
