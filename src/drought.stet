@@ -46,6 +46,12 @@ type Replay { plan: read Plan, gauges: Map<Text, Gauge>, zones: Map<Text, Decisi
 // readings of a source, or two declarations for a zone, with the same date, the later in the list
 // stands.
 pub fn replay(plan: Plan, events: [Event]) -> Map<Text, Zone> fails RefusedEvent {
+  // It's refused exactly when an event is at fault, and then it names such an event.
+  claim succeeds == every event in events { filing.is_sound(plan, events, event) }
+  claim if fails RefusedEvent { index, .. } {
+    index < events.size and not filing.is_sound(plan, events, events[index])
+  }
+
   claim if succeeds { result.keys() == plan.zones.keys() }
 
   // A zone has the plan's periods, and the readings of the sources that serve it.
@@ -72,6 +78,9 @@ pub fn replay(plan: Plan, events: [Event]) -> Map<Text, Zone> fails RefusedEvent
   // Notices go last, since each is checked against the declarations, wherever those are listed.
   for index, event in events {
     invariant state.has_filed(plan, events[..index], [])
+    invariant every done in events[..index] {
+      done.kind is :notice(_, _) or filing.fits(plan, done)
+    }
 
     if event.kind is not :notice(_, _) {
       state.apply(event) catch reason { fail RefusedEvent { index, reason } }
@@ -80,8 +89,13 @@ pub fn replay(plan: Plan, events: [Event]) -> Map<Text, Zone> fails RefusedEvent
 
   for index, event in events {
     invariant state.has_filed(plan, events, events[..index])
+    invariant every done in events[..index] { filing.is_sound(plan, events, done) }
 
-    if event.kind is :notice(_, _) {
+    if event.kind is :notice(name, _) {
+      proof if state.zones.get(name) is some(zone) {
+        filing.council_agrees(zone.council, name, plan, events, event.date.day_number())
+      }
+
       state.apply(event) catch reason { fail RefusedEvent { index, reason } }
     }
   }
@@ -120,6 +134,14 @@ fn Replay.new(plan: Plan) -> Replay {
 }
 
 fn Replay.apply(edit self, event: Event) {
+  proved require @zones.keys() == @plan.zones.keys() and @gauges.keys() == @plan.sources.keys()
+
+  spec is_premature = event.kind is :notice(name, _)
+    and notice_in(old @plan, event, name) is some(notice)
+    and (old @zones).get(name) is some(zone)
+    and notice.stage > zone.council.spell_on(notice.day).stage
+  claim succeeds == (filing.fits(@plan, event) and not is_premature)
+
   claim identical(@plan, old @plan)
   claim @zones.keys() == (old @zones).keys() and @gauges.keys() == (old @gauges).keys()
   claim if succeeds {

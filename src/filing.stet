@@ -8,7 +8,7 @@ import ./gauge { Gauge }
 import ./plan { Plan }
 import ./rulings { Exemption }
 import ./seasons { Storage }
-import ./stages { Day }
+import ./stages { Day, calendar_end, calendar_start }
 
 // What an event, if it's of that kind, records for the source or the zone.
 pub spec fn reading_in(event: Event, source: Text, day: Int) -> Storage? {
@@ -48,4 +48,41 @@ pub spec fn has_declarations(council: Council, zone: Text, plan: Plan, events: [
     council.declarations.get(day)
       == events.filter_map(event => declaration_in(plan, event, zone, day)).last()
   }
+}
+
+// The stage that the events leave declared for a zone on a day.
+pub spec fn declared_by(plan: Plan, events: [Event], zone: Text, day: Int) -> Int {
+  decreases day - calendar_start + 1
+
+  if day < calendar_start { return 0 }
+  events.filter_map(event => declaration_in(plan, event, zone, day)).last()
+    else declared_by(plan, events, zone, day - 1)
+}
+
+// Whether the event names only what the plan has, and doesn't end before it starts.
+pub spec fn fits(plan: Plan, event: Event) -> Bool {
+  match event.kind {
+    :reading(source, _) => plan.sources.has(source)
+    :declaration(zone, stage) | :notice(zone, stage) =>
+      plan.zones.has(zone) and plan.stages.has(stage)
+    :exemption(zone, use, through, _) =>
+      plan.zones.has(zone) and plan.uses.any(known => known.name == use) and event.date <= through
+  }
+}
+
+// Whether it also announces nothing stricter than what's declared on its date.
+pub spec fn is_sound(plan: Plan, events: [Event], event: Event) -> Bool {
+  fits(plan, event)
+    and if event.kind is :notice(zone, _) and notice_in(plan, event, zone) is some(notice) {
+      notice.stage <= declared_by(plan, events, zone, notice.day)
+    }
+}
+
+pub proof fn council_agrees(council: Council, zone: Text, plan: Plan, events: [Event], day: Int) {
+  require has_declarations(council, zone, plan, events) and day <= calendar_end
+  decreases day - calendar_start + 1
+
+  claim council.spell_on(day).stage == declared_by(plan, events, zone, day)
+
+  if day >= calendar_start { council_agrees(council, zone, plan, events, day - 1) }
 }
