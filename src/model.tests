@@ -3,27 +3,40 @@
 
 pub const stage_names: [Str; 4] = ["normal", "watch", "warning", "emergency"]
 
-// All that happened on one day. Each source has a storage, or none if it wasn't read.
-pub data ModelDay { storage: List<Int?>, thresholds: [Int; 3], declaration: Int?, notice: Int? }
+// All that happened on one day, at each of the city's sources and in each of its zones.
+pub data ModelDay { sources: List<SourceDay>, zones: List<ZoneDay> }
+
+// The storage is none if the source wasn't read.
+pub data SourceDay { storage: Int?, thresholds: [Int; 3] }
+
+pub data ZoneDay { declaration: Int?, notice: Int?, permit: Permit? }
+
+// An exemption. Its days include the one on which it's granted.
+pub data Permit { use: Text, holder: Text?, days_left: Int }
 
 pub data Model {
+  zone: Int,
+  serving: List<Int>,
   trigger_days: Int,
   recovery_days: Int,
   notice_days: Int,
-  held: [[Int; 4]; 2] = [[0; 4]; 2],  // by source and stage
-  clear: [[Int; 4]; 2] = [[0; 4]; 2],
+  held: [[Int; 4]; 3] = [[0; 4]; 3],  // by source and stage
+  clear: [[Int; 4]; 3] = [[0; 4]; 3],
   storage: Int = 0,
   storage_recovery: Int = 0,
   declared: Int = 0,
   declared_recovery: Int = 0,
   notice_age: [Int?; 4] = [none; 4],  // by stage
+  permits: List<Permit> = [],
 }
 
-pub fn Model.live_through(edit self, day: ModelDay) {
+pub fn Model.live_through(edit self, city: ModelDay) {
+  day = city.zones[@zone]
   var triggered = 0
-  for source, reading in day.storage {
+  for source in @serving {
+    SourceDay { storage: reading, thresholds } = city.sources[source]
     for stage in 1..=3 {
-      if reading is some(storage) and storage >= day.thresholds[stage - 1] {
+      if reading is some(storage) and storage >= thresholds[stage - 1] {
         @held[source][stage] = 0
         @clear[source][stage] += 1
       } else {
@@ -59,10 +72,14 @@ pub fn Model.live_through(edit self, day: ModelDay) {
       @notice_age[stage] = 0
     }
   }
+
+  for edit permit in @permits { permit.days_left -= 1 }
+  @permits.retain(permit => permit.days_left > 0)
+  if day.permit is some(permit) { @permits.push(permit) }
 }
 
 fn Model.is_all_clear(self, stage: Int) -> Bool {
-  stage > 0 and @clear.all(source => source[stage..].all(days => days > 0))
+  stage > 0 and @serving.all(source => @clear[source][stage..].all(days => days > 0))
 }
 
 pub fn Model.recommended(self) -> Int {
@@ -71,4 +88,16 @@ pub fn Model.recommended(self) -> Int {
 
 pub fn Model.is_enforceable(self, stage: Int) -> Bool {
   @notice_age[stage] is some(age) and age >= @notice_days
+}
+
+// How many days are left of the holder's longest exemption, counting today, or 0 if there's none.
+pub fn Model.days_exempt(self, use: Str, holder: Text?) -> Int {
+  var longest = 0
+  for permit in @permits {
+    if permit.use == use and [none, holder].has(permit.holder) {
+      longest = max(longest, permit.days_left)
+    }
+  }
+
+  longest
 }

@@ -2,26 +2,38 @@
 import random
 import ./drought
 import ./events { Event }
-import ./model { Model, ModelDay, stage_names }
+import ./model { Model, ModelDay, Permit, SourceDay, ZoneDay, stage_names }
 import ./plan { Plan }
 import ./seasons { Amount }
 
 type Period = Int where 1 <= it <= 5
 data Drought { seed: u32, trigger_days: Period, recovery_days: Period, notice_days: Period }
 
-const source_names: [Str; 2] = ["lake", "river"]
+const source_names: [Str; 3] = ["lake", "river", "well"]
+const zone_names: [Str; 3] = ["town", "port", "hills"]
+const zone_sources: List<List<Int>> = [[0, 1], [1], [2, 0]]
 
-// The days run over a new year, and the season changes on January 10.
+// Each use, and the mildest stage that bans it.
+const bans: [(Str, Int?); 4] = [("pools", 2), ("taps", none), ("gardens", 3), ("lawns", 1)]
+const holders: List<Text?> = [none, "club", "Club"]
+
+// The days run over a new year.
 fn date_of(day: Int) -> time.Date {
   time.Date { year: 2027, month: 12, day: 10 }.plus_days(day) else panic("it's in the calendar")
 }
 
-fn thresholds_of(day: Int) -> [Int; 3] {
-  if day < 31 { [6, 4, 2] } else { [7, 4, 3] }
+// The well's season changes on December 20 and January 25, and the others' on January 10.
+table thresholds_of(source: Int, day: Int) -> [Int; 3] {
+  2 | 10..=45 => [5, 5, 1]
+  2 | _       => [8, 3, 2]
+  _ | 0..=30  => [6, 4, 2]
+  _ | _       => [7, 4, 3]
 }
 
-fn Drought.model(self) -> Model {
+fn Drought.model(self, zone: Int) -> Model {
   Model {
+    zone,
+    serving: zone_sources[zone],
     trigger_days: @trigger_days,
     recovery_days: @recovery_days,
     notice_days: @notice_days - 1,
@@ -31,107 +43,205 @@ fn Drought.model(self) -> Model {
 fn Drought.plan(self) -> Plan {
   year = `[{"from": "06-01", "below": {"watch": 6, "warning": 4, "emergency": 2}},`
     + ` {"from": "01-10", "below": {"watch": 7, "warning": 4, "emergency": 3}}]`
-  stages = stage_names[1..].map(name => "\{\"name\": \"{name}\", \"bans\": [\"{name}\"]}")
+  well = `[{"from": "01-25", "below": {"emergency": 2, "warning": 3, "watch": 8}},`
+    + ` {"from": "12-20", "below": {"watch": 5, "warning": 5, "emergency": 1}}]`
+  stages = `[{"name": "watch", "bans": ["lawns"]}, {"name": "warning", "bans": ["pools"]},`
+    + ` {"name": "emergency", "bans": ["lawns", "gardens"]}]`
   Plan.from_json("""
     \{"trigger_days": {@trigger_days}, "recovery_days": {@recovery_days},
-     "notice_days": {@notice_days - 1}, "uses": ["watch", "warning", "emergency"],
-     "stages": [{stages.join(", ")}], "sources": \{"lake": {year}, "river": {year}},
-     "zones": \{"town": ["lake", "river"]}}
+     "notice_days": {@notice_days - 1}, "uses": ["pools", "taps", "gardens", "lawns"],
+     "stages": {stages}, "sources": \{"lake": {year}, "river": {year}, "well": {well}},
+     "zones": \{"town": ["lake", "river"], "port": ["river"], "hills": ["well", "lake"]}}
     """)
 }
 
 // Storage keeps its level for days on end, or no recovery period would ever finish.
 fn Drought.days(self) -> List<ModelDay> {
-  var rng = random.new(@seed), days = List<ModelDay>(), levels = [9, 9], declared = 0
+  var rng = random.new(@seed), days = List<ModelDay>(), levels = [9; 3], stages = [0; 3]
   for day in 0..60 {
-    var storage = List<Int?>()
-    for edit level in levels {
-      if rng.below(7) == 0 { level = rng.below(12) }
-      storage.push(if rng.below(25) == 0 { none } else { level })
+    var sources = List<SourceDay>(), zones = List<ZoneDay>()
+    for source in 0..levels.size {
+      if rng.below(7) == 0 { levels[source] = rng.below(12) }
+      storage: Int? = if rng.below(25) == 0 { none } else { levels[source] }
+      sources.push(SourceDay { storage, thresholds: thresholds_of(source, day) })
     }
 
-    declaration: Int? = if rng.below(8) == 0 { rng.below(4) } else { none }
-    declared = declaration else declared
-    notice: Int? = if rng.below(4) == 0 { rng.below(declared + 1) } else { none }
-    days.push(ModelDay { storage, thresholds: thresholds_of(day), declaration, notice })
+    for edit declared in stages {
+      declaration: Int? = if rng.below(8) == 0 { rng.below(4) } else { none }
+      declared = declaration else declared
+      notice: Int? = if rng.below(4) == 0 { rng.below(declared + 1) } else { none }
+      permit: Permit? = if rng.below(4) == 0 { draw_permit(edit rng) } else { none }
+      zones.push(ZoneDay { declaration, notice, permit })
+    }
+
+    days.push(ModelDay { sources, zones })
   }
 
   days
 }
 
-// Returns the days' events in a shuffled order.
+fn draw_permit(edit rng: random.Rng) -> Permit {
+  Permit {
+    use: bans[rng.below(bans.size)].0,
+    holder: holders[rng.below(holders.size)],
+    days_left: 1 + rng.below(12),
+  }
+}
+
+// Returns the days' events in a shuffled order. Some of them correct a wrong one that's put
+// earlier.
 fn Drought.events(self, days: [ModelDay]) -> List<Event> {
-  var all = List<Event>(), rng = random.new(@seed)
-  for index, day in days {
-    date = date_of(index)
-    for source, reading in day.storage {
-      if reading is some(n) {
-        all.push(Event { date, kind: :reading(source_names[source], Amount(n)) })
-      }
+  var standing = List<Event>(), all = List<Event>(), rng = random.new(@seed)
+  for index, day in days { standing.extend(events_on(index, day)) }
+  rng.shuffle(edit standing)
+  for event in standing {
+    if rng.below(4) == 0 and draw_mistake(event.kind, edit rng) is some(kind) {
+      all.insert(rng.below(all.size + 1), Event { date: event.date, kind })
     }
 
-    if day.declaration is some(stage) {
-      all.push(Event { date, kind: :declaration("town", stage_names[stage]) })
-    }
-
-    if day.notice is some(stage) {
-      all.push(Event { date, kind: :notice("town", stage_names[stage]) })
-    }
+    all.push(event)
   }
 
-  rng.shuffle(edit all)
   all
 }
 
-fn Drought.town(self, all: [Event]) -> Zone { drought.replay(@plan(), all)["town"] }
+fn draw_mistake(correct: events.Kind, edit rng: random.Rng) -> events.Kind? {
+  match correct {
+    :reading(source, _) => :reading(source, Amount(rng.below(12)))
+    :declaration(zone, _) => :declaration(zone, stage_names[rng.below(4)])
+    else => none
+  }
+}
 
-// The model never sees a later day, so this also shows that later events change no answer.
-test "every day's answers, and the history, agree with the model" (sample: Drought) {
-  days = sample.days()
-  town = sample.town(sample.events(days))
-  uses = sample.plan().uses
-  var expected = sample.model(), changes = List<Change>()
-  var yesterday = Status { storage: 0, recommended: 0, declared: 0, enforceable: 0 }
-  for index, day in days {
-    date = date_of(index)
-    expected.live_through(day)
-    status = town.status(date)
-    expect status == Status {
-      storage: expected.storage,
-      recommended: expected.recommended(),
-      declared: expected.declared,
-      enforceable: [1, 2, 3].count(stage => expected.is_enforceable(stage)),
-    }
-
-    for stage in 1..=3 {
-      expect (town.rule_on(uses[stage - 1], none, date) is :banned)
-        == expected.is_enforceable(stage)
-      for source, found in town.sources(date) {
-        expect found.triggers[stage - 1].held_days == expected.held[source][stage]
-        expect found.triggers[stage - 1].clear_days == expected.clear[source][stage]
-      }
-    }
-
-    if status != yesterday { changes.push(Change { date, status }) }
-    yesterday = status
+fn events_on(index: Int, day: ModelDay) -> List<Event> {
+  var kinds = List<events.Kind>()
+  for source, name in source_names {
+    if day.sources[source].storage is some(n) { kinds.push(:reading(name, Amount(n))) }
   }
 
-  expect town.history(date_of(days.size - 1)) == changes
+  for zone, name in zone_names {
+    ZoneDay { declaration, notice, permit } = day.zones[zone]
+    if declaration is some(stage) { kinds.push(:declaration(name, stage_names[stage])) }
+    if notice is some(stage) { kinds.push(:notice(name, stage_names[stage])) }
+    if permit is some(granted) {
+      kinds.push(
+        :exemption(name, granted.use, date_of(index + granted.days_left - 1), granted.holder)
+      )
+    }
+  }
+
+  kinds.map(kind => Event { date: date_of(index), kind })
+}
+
+fn Drought.zone(self, number: Int, all: [Event]) -> Zone {
+  drought.replay(@plan(), all)[zone_names[number]]
+}
+
+fn expected_status(expected: Model) -> Status {
+  Status {
+    storage: expected.storage,
+    recommended: expected.recommended(),
+    declared: expected.declared,
+    enforceable: [1, 2, 3].count(stage => expected.is_enforceable(stage)),
+  }
+}
+
+fn expected_ruling(expected: Model, ban: (Str, Int?), holder: Text?, day: Int) -> Ruling {
+  stage = ban.1 else return :allowed
+  if expected.declared < stage { return :allowed }
+
+  days_exempt = expected.days_exempt(ban.0, holder)
+  if days_exempt > 0 { return :exempt(date_of(day + days_exempt - 1)) }
+
+  age = expected.notice_age[stage] else return :awaiting_notice
+  if expected.is_enforceable(stage) { :banned } else { :notice_running(expected.notice_days - age) }
+}
+
+fn expect_triggers(found: [SourceStatus], expected: Model, day: ModelDay) {
+  expect found.size == expected.serving.size
+  for position, source in expected.serving {
+    expect found[position].source == source_names[source]
+    expect found[position].triggers == [1, 2, 3].map(stage => Trigger {
+      stage,
+      threshold: Amount(day.sources[source].thresholds[stage - 1]),
+      held_days: expected.held[source][stage],
+      clear_days: expected.clear[source][stage],
+    })
+  }
+}
+
+// The model never sees a later day or a corrected event, so this also shows that those change no
+// answer.
+test "every day's answers, and the history, agree with the model" (sample: Drought) {
+  days = sample.days()
+  city = sample.plan()
+  zones = drought.replay(city, sample.events(days))
+  for number, name in zone_names {
+    zone = zones[name]
+    var expected = sample.model(number), changes = List<Change>()
+    for index, day in days {
+      date = date_of(index)
+      yesterday = expected_status(expected)
+      expected.live_through(day)
+      status = expected_status(expected)
+      expect zone.status(date) == status
+      expect_triggers(zone.sources(date), expected, day)
+      for position, ban in bans {
+        for holder in holders {
+          expect zone.rule_on(city.uses[position], holder, date)
+            == expected_ruling(expected, ban, holder, index)
+        }
+      }
+
+      if status != yesterday { changes.push(Change { date, status }) }
+    }
+
+    expect zone.history(date_of(days.size - 1)) == changes
+  }
+}
+
+// Returns the model once `count` days have been followed by those left of the step, with every
+// source at its threshold, apart from one reading that's just below.
+fn Drought.model_after_dip(
+  self,
+  zone: Int,
+  count: Int,
+  step: Easing,
+  date: time.Date,
+  low_source: Str,
+) -> Model {
+  var expected = @model(zone)
+  for day in @days()[..count] { expected.live_through(day) }
+
+  zones = List.filled(zone_names.size, ZoneDay { declaration: none, notice: none, permit: none })
+  for day in count..count + step.days_left {
+    sources = List.filled_by(source_names.size, source => {
+      thresholds = thresholds_of(source, day)
+      dip = if date_of(day) == date and source_names[source] == low_source { 1 } else { 0 }
+      SourceDay { storage: thresholds[step.from - 1] - dip, thresholds }
+    })
+
+    expected.live_through(ModelDay { sources, zones })
+  }
+
+  expected
 }
 
 type DayCount = Int where 1 <= it <= 60
+type ZoneNumber = Int where 0 <= it <= 2
 
 test "what easing is said to need is enough, and nothing less will do" (
   sample: Drought,
   count: DayCount,
+  number: ZoneNumber,
 ) {
   past = sample.events(sample.days()[..count])
   today = count - 1
-  step = sample.town(past).easing(date_of(today)) else return
+  step = sample.zone(number, past).easing(date_of(today)) else return
 
   var needed = List<Event>()
   for day in today + 1..=today + step.days_left {
-    for source in source_names {
+    for source in zone_sources[number].map(each => source_names[each]) {
       need = step.needs.last_where(each => each.source == source and each.from <= date_of(day))
         else panic("every source has a need on every day")
       needed.push(Event { date: date_of(day), kind: :reading(source, need.minimum) })
@@ -139,10 +249,10 @@ test "what easing is said to need is enough, and nothing less will do" (
   }
 
   last_day = date_of(today + step.days_left)
-  town = sample.town(past + needed)
-  expect town.status(last_day).recommended == step.from - 1
+  zone = sample.zone(number, past + needed)
+  expect zone.status(last_day).recommended == step.from - 1
   for day in today..today + step.days_left {
-    expect town.status(date_of(day)).recommended == step.from
+    expect zone.status(date_of(day)).recommended == step.from
   }
 
   // Each reading in turn is left out, and then is just too low.
@@ -150,8 +260,19 @@ test "what easing is said to need is enough, and nothing less will do" (
     :reading(source, minimum) = event.kind else panic("they're all readings")
     var short = copy needed
     short.remove(index)
-    expect sample.town(past + short).status(last_day).recommended == step.from
+    expect sample.zone(number, past + short).status(last_day).recommended == step.from
     short.push(Event { date: event.date, kind: :reading(source, minimum - 0.001) })
-    expect sample.town(past + short).status(last_day).recommended == step.from
+
+    // A stricter stage may have the same threshold, and then the dip may even tighten.
+    recommended = sample.zone(number, past + short).status(last_day).recommended
+    expect recommended >= step.from
+    expect recommended
+      == sample.model_after_dip(number, count, step, event.date, source).recommended()
   }
+}
+
+test "a dip below a threshold that two stages share triggers the stricter" {
+  sample = Drought { seed: 0, trigger_days: 1, recovery_days: 5, notice_days: 1 }
+  hills = sample.zone(2, [Event { date: date_of(10), kind: :reading("well", 4.999) }])
+  expect hills.status(date_of(10)).recommended == 2
 }
