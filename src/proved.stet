@@ -14,6 +14,19 @@ pub proof fn history_agrees_with_status(zone: Zone, date: time.Date, through: ti
   claim zones.status_in(zone.history(through), date.day_number()) == zone.status(date)
 }
 
+// The uses that are ruled banned are those of the enforceable stage, less any that are exempt.
+pub proof fn rulings_agree_with_status(zone: Zone, use: Use, holder: Text?, date: time.Date) {
+  require use.banned_from != 0  // No plan bans anything at the normal stage.
+
+  claim (zone.rule_on(use, holder, date) is :banned)
+    == (use.banned_from is some(stage)
+      and stage <= zone.status(date).enforceable
+      and not rulings.is_exempt(
+        Question { use, holder, today: date.day_number() },
+        zone.exemptions,
+      ))
+}
+
 // A source is clear of a stage exactly when it was read at or above that day's thresholds for the
 // stage and every stricter one. On any other day when it was read, the trigger holds.
 pub proof fn readings_are_judged_by_their_season(gauge: Gauge, stage: Stage, date: time.Date) {

@@ -165,6 +165,7 @@ pub fn Zone.rule_on(self, use: Use, holder: Text?, date: time.Date) -> Ruling {
     == (use.banned_from is some(stage)
       and @council.may_enforce(stage, asked.today, @advisor.periods.notice_days)
       and not rulings.is_exempt(asked, @exemptions))
+  claim if result is :exempt(_) { rulings.is_exempt(asked, @exemptions) }
 
   question = Question { use, holder, today: date.day_number() }
   rulings.rule_on(question, @council, @exemptions, @advisor.periods.notice_days)
@@ -172,6 +173,18 @@ pub fn Zone.rule_on(self, use: Use, holder: Text?, date: time.Date) -> Ruling {
 
 // Returns none if there's nothing to ease.
 pub fn Zone.easing(self, date: time.Date) -> Easing? {
+  spec day = date.day_number()
+  spec stricter = max(@advisor.spell_on(day).stage, @council.spell_on(day).stage)
+  claim (result is none) == (stricter == 0)
+
+  // It never counts a dip or a missing reading, and never contradicts the recommendation.
+  claim if result is some(step) {
+    step.from == stricter
+      and step.days_done + step.days_left == @advisor.periods.recovery_days
+      and @advisor.stayed_clear(step.from, day, step.days_done)
+      and @recommended_on(day) == if step.days_left == 0 { step.from - 1 } else { step.from }
+  }
+
   today = date.day_number()
   easing.next_step(@advisor, @storage_spell(today), @council.declared(today), today)
 }
