@@ -118,6 +118,52 @@ test "history lists the days when a stage changed" with scenarios {
   })
 }
 
+test "each stage is printed under its own heading" with scenarios {
+  with_demo(() => {
+    write_file("extra", "2027-06-20 declare harbor emergency\n2027-06-21 notice harbor watch\n")
+    expect status("extra --zone harbor --on 2027-06-30").starts_with("""
+      Zone harbor on 2027-06-30
+        recommended  warning (storage alone calls for normal)
+        declared     emergency
+        enforceable  watch
+
+      """)
+    expect run_command("history plan readings extra --zone harbor --through 2027-06-30").stdout
+      == """
+        Zone harbor through 2027-06-30
+          date        storage  recommended  declared   enforceable
+          2027-06-20  normal   emergency    emergency  normal
+          2027-06-23  normal   emergency    emergency  watch
+          2027-06-27  normal   warning      emergency  watch
+
+        """
+  })
+}
+
+test "a source that wasn't read is never shown as clear" with scenarios {
+  with_demo(() => {
+    page = status("--zone harbor --on 2027-06-19")
+    expect page.count("  unknown\n") == 3 and not page.contains("clear")
+  })
+}
+
+test "a holder is matched exactly, including its case" with scenarios {
+  with_demo(() => {
+    write_file("extra", "2027-06-20 exempt north pools through 2027-06-20 for Lido\n")
+    options = "extra --zone north --on 2027-06-20 --holder"
+    expect status("{options} Lido").contains("pools        allowed by an exemption")
+    expect status("{options} {each("lido", "Lid", "Lidos")}").contains("pools        BANNED")
+  })
+}
+
+test "a later file corrects an earlier one" with scenarios {
+  with_demo(() => {
+    write_file("extra", "2027-06-15 reading highland 80\n2027-06-28 declare north emergency\n")
+    expect status("extra --on 2027-06-15").contains("highland at 80")
+    expect status("extra --on 2027-06-28").contains("declared     emergency")
+  })
+}
+
 fn refused(exit_code: u8, message: Str) -> CommandResult {
   CommandResult { exit_code, stderr: "drought: {message}\n" }
 }
