@@ -106,6 +106,7 @@ pub fn Gauge.held_days(self, stage: Stage, today: Day, at_most: Int = Int.max_va
   var days = 0, day: Int = today
   while days < at_most and day >= first_day {
     invariant days + @days_held(stage, day) == @days_held(stage, today)
+    invariant if @held_throughout(stage, today, at_most) { days == today - day }
 
     if @readings.get(day) is some(reading) {
       if reading.stage < stage { break }
