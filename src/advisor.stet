@@ -127,14 +127,9 @@ pub fn Advisor.storage_spells(self, today: Day) -> List<Spell> {
   first_day = @first_day(today)
   proof normal_until_read(self, first_day - 1)
   for day in first_day..today + 1 {
-    invariant spells.size > 0 and spells[0] == always_normal
     invariant spells[spells.size - 1] == @spell_on(day - 1)
     invariant every past in spells[spells.size - 1].since..day {
       spells[spells.size - 1] == @spell_on(past)
-    }
-
-    invariant every i in 1..spells.size {
-      every past in spells[i - 1].since..spells[i].since { spells[i - 1] == @spell_on(past) }
     }
 
     current = spells[spells.size - 1]

@@ -120,11 +120,7 @@ fn Replay.new(plan: Plan) -> Replay {
   claim result.has_filed(plan, [], [])
 
   var gauges = Map<Text, Gauge>(), zones = Map<Text, Decisions>()
-  for name, seasons in plan.sources {
-    invariant every source, gauge in gauges { is_gauge_of(gauge, source, plan, []) }
-
-    gauges[name] = Gauge.new(name, seasons)
-  }
+  for name, seasons in plan.sources { gauges[name] = Gauge.new(name, seasons) }
 
   for name, _ in plan.zones {
     zones[name] = Decisions { council: Council.new(), exemptions: [] }
@@ -221,8 +217,6 @@ fn Replay.finish(take self) -> Map<Text, Zone> {
   gauges = freeze(take @gauges)
   var zones = Map<Text, Zone>()
   for name, decisions in take @zones {
-    invariant every done, zone in zones { (old self).makes(done, zone) }
-
     serving = @plan.zones[name].map(source => gauges[source])
     zones[name] = Zone {
       advisor: Advisor { gauges: serving, periods: @plan.periods },

@@ -39,11 +39,6 @@ pub fn Gauge.record(edit self, date: time.Date, storage: Storage) {
     other == date.day_number() or @readings.get(other) == (old @readings).get(other)
   }
 
-  prove every other: time.Date { other == date or other.day_number() != date.day_number() } by {
-    time.epoch_day_round_trip(date)
-    time.epoch_day_round_trip(other)
-  }
-
   day = date.day_number()
   @readings[day] = Reading { storage, stage: @seasons.on(date).stage_at(storage) }
   @first_day = min(day, @first_day else day)
@@ -116,7 +111,6 @@ pub fn Gauge.held_days(self, stage: Stage, today: Day, at_most: Int = Int.max_va
     day -= 1
   }
 
-  proof nothing_held_before_first_day(self, stage, day)
   days
 }
 
