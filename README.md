@@ -77,7 +77,8 @@ An exemption with no `for` is for everyone in its zone. Declaring `normal` lifts
 - **Declarations.** Only the council changes the declared stage, and it may choose any. The *storage
   stage* follows the readings alone. The recommendation is the same, unless the declared stage is
   stricter. Then it's the declared stage, or the one below while that stage's own recovery period
-  stands complete.
+  stands complete. So if the council lowers its stage, the recommendation follows that day, as far
+  as the storage stage.
 - **Enforcement.** A ban is enforceable `notice_days` after a notice of its stage or a stricter one,
   if it has stayed declared since. It ends on the day it's lifted, and needs a new notice to return.
 
@@ -110,19 +111,49 @@ A `Zone` (src/zones.stet) also has `rule_on` for a use, `sources` for its trigge
 `history`.
 
 ## What's proved, and what's only tested
-These are proved, for any readings, declarations, notices and exemptions that a zone holds:
-- The storage stage eases one stage at a time, each after a full recovery period of its own in which
-  every source was read, and clear, on every day.
-- The recommendation is never more than one stage below the declared one, and is below it only after
-  such a period.
-- If a trigger has held on every day of the trigger period, at least its stage is recommended.
-- A use is ruled banned exactly when its ban was announced, the notice has run, the ban has stayed
-  declared since that notice, and no exemption covers that holder, use and day.
-- A reading counts as clear of a stage only if it's at or above its season's threshold.
+The proofs run from a plan's `Draft` and a list of `Event`s to a zone's answers. They cover calls that
+return, and don't rule out a panic: some indexes and sums are checked as the program runs. The rules
+that compare two days, or two kinds of answer, are in [src/proved.stet](src/proved.stet).
 
-The rest is only tested: reading the plan and the events, filing each under its source or zone,
-finding a date's season, tightening no sooner than the trigger period, tightening across missing
-readings, what easing would require, the history, and the printed reports. Tests compare each day's
-stages, bans and trigger counts with a separate model over generated droughts, and check that what
-easing is said to need is enough and that nothing less will do. A script replays a century of daily
-readings from 20 sources into 50 zones, which takes about half a second and 170 MB.
+**Proved of the plan and the events**
+- A plan that's accepted has its draft's periods, stages, zones, seasons and thresholds. A use is
+  banned from the mildest stage that lists it.
+- Each zone gets the readings of the sources that serve it, and its own declarations, notices and
+  exemptions, and no others. Of two readings or declarations for a day, the later in the list stands.
+- A replay is refused exactly when an event names something that the plan lacks, an exemption ends
+  before it starts, or a notice is stricter than that day's declared stage. It points to such an event.
+- A reading is judged by the season that started most recently, as of its own date. It's clear of a
+  stage exactly when it's at or above the thresholds of that stage and every stricter one.
+
+**Proved of a zone's answers**
+- The storage stage rises to the strictest stage whose trigger has held for the trigger period, that
+  day and no sooner. A missing reading pauses that count, and a clear one restarts it.
+- It falls by one stage exactly when a recovery period of its own is complete, in which every source
+  was read, and clear, on every day.
+- The declared stage changes only by a declaration, on its date.
+- The recommendation is the stricter of the storage stage and the declared stage, where the declared
+  one counts as a stage milder while its own recovery period stands complete.
+- Unless the council lowers its stage that day, the recommendation falls by one stage at most. The
+  stage that it leaves, or a stricter one, has then been recommended for a full recovery period, and
+  every source has been read and clear for as long. Rule 2 of NOTES.md says exactly when it falls.
+- When the council lowers its stage, the recommendation follows at once, as far as the storage stage.
+- A stage is enforceable exactly when it was announced, the notice has run, and it has stayed declared
+  since that notice. A use is ruled banned exactly when its stage is enforceable, and no exemption
+  covers that holder, use and day.
+- The history gives each day the stages of that day's status, in order, and lists only changes.
+- Easing counts only clear days as done, and has no days left exactly when the step is recommended.
+- Nothing in a zone's record that's dated later changes a day's stages, or which uses are banned.
+
+**Only tested**
+- Reading the plan's JSON and the events' lines, and which plans are accepted or refused.
+- The reason that's given for a refused event, or for a use being allowed, and the dates that go
+  with it.
+- The thresholds, counts and latest readings that `Zone.sources` lists.
+- How many days of easing are left, when some are, and the storage that they need.
+- The printed reports, today's date and the exit codes.
+
+Tests compare each day's stages, rulings and triggers with a separate model over generated droughts.
+Those have three zones that share sources, different seasons, missing readings, exemptions and
+same-day corrections. They also check that what easing is said to need is enough, and that nothing
+less will do. A script replays a century of daily readings from 20 sources into 50 zones, which takes
+about half a second and 170 MB.
