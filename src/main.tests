@@ -200,3 +200,11 @@ test "a reader that goes away ends the tool with 141" with scenarios {
     expect process.wait_for_exit(1m) == 141
   })
 }
+
+test "a file whose lines end in CR alone isn't taken for one long comment" with scenarios {
+  with_demo(() => {
+    write_file("mac", demo_readings.replace("\n", "\r"))
+    expect run_command("history plan mac --zone north --through 2027-06-30")
+      == refused(1, "mac:1: lines must end with LF or CR LF")
+  })
+}
