@@ -31,3 +31,32 @@ test "a malformed line is refused, and never read as something else" {
 expect kind_of(
   "reading lake {each("-1", "NaN", "1,200", "58%", "0.0001", "99999999999999999999")}"
 ) fails :bad_storage
+
+// Unicode's line endings. An editor may show any of them as the end of a line.
+table Ending   | characters: Str {
+  lf           | "\n"
+  cr_lf        | "\r\n"
+  cr           | "\r"
+  vertical_tab | "\u{b}"
+  form_feed    | "\u{c}"
+  next_line    | "\u{85}"
+  line         | "\u{2028}"
+  paragraph    | "\u{2029}"
+}
+
+table Line | content: Str                | is_event: Bool {
+  blank    | ""                          | false
+  comment  | " # June, from Zoë"         | false
+  reading  | "2027-06-01 reading lake 5" | true
+  exempt   | "2027-06-01 exempt north lawns through 2027-06-09" | true
+}
+
+test "however its lines end, a file gives every event or is refused" (lines: List<(Line, Ending)>) {
+  file = lines.map(((line, ending)) => "{line.content}{ending.characters}").join("")
+  found = file.lines().filter_map(line => parse_line(line)) catch _ {
+    expect lines.any(((_, ending)) => ending is not (:lf | :cr_lf))
+    return
+  }
+
+  expect found.size == lines.count(((line, _)) => line.is_event)
+}
