@@ -56,8 +56,9 @@ A plan is a JSON file, like [demo/plan.json](demo/plan.json). Each name in it is
 | `zones` | The sources that serve each zone |
 
 ## The events
-Events are lines of text, in any order and in any number of files. A line that starts with `#` is a
-comment. Storage is in the same unit as the source's thresholds, with up to three decimal places.
+Events are lines of text, in any order and in any number of files. Lines end with LF or CR LF, and
+one that starts with `#` is a comment. Storage is in the same unit as the source's thresholds, with
+up to three decimal places.
 
     2027-06-04 reading highland 69.5
     2027-06-06 declare north watch

@@ -14,6 +14,7 @@ pub type Kind =
 
 pub table Malformed | message: Str {
   not_utf8          | "the line isn't UTF-8"
+  bad_line_ending   | "lines must end with LF or CR LF"
   bad_date          | "expected a date, such as 2027-06-30"
   bad_storage       | "storage must be a number that's at least 0, with at most 3 decimal places"
   unknown_kind      | "expected reading, declare, notice or exempt after the date"
@@ -26,10 +27,15 @@ pub table Malformed | message: Str {
 // Returns none for a blank line, or a comment, which starts with #.
 pub fn parse_line(line: [u8]) -> Event? fails Malformed {
   text = (line.utf8() else fail Malformed.not_utf8).trim()
+
+  // What looks like several lines mustn't be read as one, or a comment would hide the rest.
+  if text.chars.any(char => is_line_break(char)) { fail Malformed.bad_line_ending }
   if text.is_empty() or text.starts_with("#") { return none }
   words = text.words().list()
   Event { date: parse_date(words[0]), kind: parse_kind(words[1..]) }
 }
+
+fn is_line_break(char: Char) -> Bool { char is '\n'..='\r' | '\u{85}' | '\u{2028}' | '\u{2029}' }
 
 fn parse_kind(words: [Str]) -> Kind {
   match words {
