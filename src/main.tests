@@ -208,3 +208,19 @@ test "a file whose lines end in CR alone isn't taken for one long comment" with 
       == refused(1, "mac:1: lines must end with LF or CR LF")
   })
 }
+
+test "a stray space in a holder's name doesn't quietly cost them their exemption" with scenarios {
+  with_demo(() => {
+    write_file("pasted", "2027-06-20 exempt north pools through 2027-06-30 for lido\u{a0}\n")
+    expect run_command("status plan council pasted --on 2027-06-20 --holder lido")
+      == refused(1, "pasted:1: the holder has a hidden space or a control character in it")
+  })
+}
+
+test "--holder has to be a name that an exemption could have" with scenarios {
+  with_demo(() => {
+    result = run_command("status plan council --on 2027-06-20 --holder bowling-club\u{a0}")
+    expect result.exit_code == 2 and result.stdout == ""
+    expect result.stderr.contains("--holder") and result.stderr.contains("must be a single word")
+  })
+}
