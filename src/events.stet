@@ -3,6 +3,7 @@ pub module
 
 import time
 import ./seasons { Storage }
+import ./stages { is_word }
 
 pub data Event { date: time.Date, kind: Kind }
 
@@ -26,6 +27,11 @@ pub table Malformed | message: Str {
 
 // Returns none for a blank line, or a comment, which starts with #.
 pub fn parse_line(line: [u8]) -> Event? fails Malformed {
+  // Every other name is looked up in the plan, which catches one that isn't a word.
+  claim if succeeds and result is some(event) and event.kind is :exemption(_, _, _, some(holder)) {
+    is_word(holder)
+  }
+
   text = (line.utf8() else fail Malformed.not_utf8).trim()
 
   // What looks like several lines mustn't be read as one, or a comment would hide the rest.

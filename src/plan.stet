@@ -3,7 +3,7 @@ pub module
 
 import json { Json }
 import ./seasons { MonthDay, Season, Seasons, Storage }
-import ./stages { Stage }
+import ./stages { Stage, is_word }
 
 pub type Days = Int where it >= 1
 
@@ -156,10 +156,7 @@ fn check_names(place: Str, names: [Text]) {
   if names.is_empty() { refuse("{place}: the list is empty") }
   var seen = Set<Text>()
   for name in names {
-    if name.is_empty() or name.chars.any(char => char.is_space() or char.is_unsafe_to_print()) {
-      refuse("{place}: {json.quote(name)} isn't a single word")
-    }
-
+    if not is_word(name) { refuse("{place}: {json.quote(name)} isn't a single word") }
     if seen.has(name) { refuse("{place}: {name} is listed twice") }
     seen.add(name)
   }

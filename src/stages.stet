@@ -16,3 +16,8 @@ pub const calendar_end: Day = time.Date { year: 9999, month: 12, day: 31 }.day_n
 
 // Every zone starts out like this.
 pub const always_normal: Spell = Spell { stage: 0, since: calendar_start }
+
+// Whether the text will do as a name: it has no space of any kind, and no control character.
+pub fn is_word(text: Str) -> Bool {
+  not text.is_empty() and not text.chars.any(char => char.is_space() or char.is_unsafe_to_print())
+}
