@@ -23,6 +23,7 @@ pub table Malformed | message: Str {
   bad_declaration   | "expected DATE declare ZONE STAGE"
   bad_notice        | "expected DATE notice ZONE STAGE"
   bad_exemption     | "expected DATE exempt ZONE USE through DATE, and optionally: for HOLDER"
+  bad_holder        | "the holder has a hidden space or a control character in it"
 }
 
 // Returns none for a blank line, or a comment, which starts with #.
@@ -50,7 +51,7 @@ fn parse_kind(words: [Str]) -> Kind {
     ["notice", zone, stage] => :notice(zone, stage)
     ["exempt", zone, use, "through", date] => :exemption(zone, use, parse_date(date), none)
     ["exempt", zone, use, "through", date, "for", holder] =>
-      :exemption(zone, use, parse_date(date), holder)
+      :exemption(zone, use, parse_date(date), parse_holder(holder))
     ["reading", ..] => fail Malformed.bad_reading
     ["declare", ..] => fail Malformed.bad_declaration
     ["notice", ..] => fail Malformed.bad_notice
@@ -63,4 +64,9 @@ fn parse_date(word: Str) -> time.Date { time.Date.parse(word) else fail Malforme
 
 fn parse_storage(word: Str) -> Storage {
   seasons.parse_storage(word) else fail Malformed.bad_storage
+}
+
+fn parse_holder(word: Str) -> Text {
+  if not is_word(word) { fail Malformed.bad_holder }
+  word
 }

@@ -32,6 +32,15 @@ expect kind_of(
   "reading lake {each("-1", "NaN", "1,200", "58%", "0.0001", "99999999999999999999")}"
 ) fails :bad_storage
 
+test "a holder may be in any script, but has no space or control character" {
+  line = "exempt north lawns through 2027-06-09 for"
+  holder = each("Zoë's", "公園", "#42")
+  expect kind_of("{line} {holder}") == :exemption("north", "lawns", june_9, holder)
+  expect kind_of(
+    "{line} {holder}{each("\u{a0}", "\u{3000}", "\u{200e}", "\u{1a}")}"
+  ) fails :bad_holder
+}
+
 // Unicode's line endings. An editor may show any of them as the end of a line.
 table Ending   | characters: Str {
   lf           | "\n"

@@ -8,6 +8,7 @@ import ./drought
 import ./events { Event }
 import ./plan { Plan }
 import ./report
+import ./stages { is_word }
 import ./zones { Zone }
 
 // Replays reservoir readings and council declarations into drought stages.
@@ -18,11 +19,12 @@ type Command =
   | history(plan: cli.File, events: EventFiles, HistoryOptions)
 
 type EventFiles = List<cli.File> where it.size > 0
+type Holder = Text where is_word(it), "must be a single word"
 
 data StatusOptions {
-  on: time.Date?,  // the day to report on, if it isn't today
-  zone: Text?,     // report on this zone alone
-  holder: Text?,   // apply this holder's exemptions
+  on: time.Date?,   // the day to report on, if it isn't today
+  zone: Text?,      // report on this zone alone
+  holder: Holder?,  // apply this holder's exemptions
 }
 
 data HistoryOptions {
