@@ -29,3 +29,24 @@ days_from 1927 | awk 'NR % 7 == 1 {
 "$PROGRAM" history plan.json events --through 2026-12-31 > out
 [ "$(grep -c '^  1927-01-03  *normal  *warning  *warning  *warning$' out)" = 50 ]
 [ "$(grep -c '^  [0-9]' out)" = 100 ]
+
+# One zone's council acts every day for four centuries. Whatever it does, and in whatever order the
+# lines come, the history ends the same and as quickly. Each pattern has the stages that are
+# declared by turns, the stage that's announced, and the last declared and enforceable stages.
+days_from 1627 > days
+while read -r odd even announced ending; do
+  awk -v odd="$odd" -v even="$even" -v announced="$announced" '{
+    printf "%s declare z0 %s\n%s notice z0 %s\n", $1, NR % 2 ? odd : even, $1, announced
+  }' days > forward
+  sort -r forward > backward
+  for events in forward backward; do
+    "$PROGRAM" history plan.json "$events" --zone z0 --through 2026-12-31 > "$events.out"
+    [ "$(awk 'END { print $4, $5 }' "$events.out")" = "$ending" ]
+  done
+  cmp forward.out backward.out
+done <<'PATTERNS'
+warning warning warning  warning warning
+warning warning watch    warning watch
+watch   warning watch    warning watch
+normal  warning normal   warning normal
+PATTERNS
