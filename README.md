@@ -157,4 +157,4 @@ Tests compare each day's stages, rulings and triggers with a separate model over
 Those have three zones that share sources, different seasons, missing readings, exemptions and
 same-day corrections. They also check that what easing is said to need is enough, and that nothing
 less will do. A script replays a century of daily readings from 20 sources into 50 zones, which takes
-about half a second and 170 MB.
+about half a second and 170 MB. Another limits the time for centuries of declarations and notices.

@@ -2,6 +2,7 @@
 pub module
 
 import ./stages { Day, Spell, Stage, always_normal, calendar_end, calendar_start }
+import ./timelines { Timeline }
 
 // A notice announces the bans of its stage and of every milder one.
 pub data Notice { day: Day, stage: Stage }
@@ -12,17 +13,37 @@ pub type Standing = not_declared | not_announced | notice_running(days_left: Int
 pub type Council {
   pub readonly declarations: Map<Day, Stage> = Map(),
   pub readonly notices: List<Notice> = [],
+  declared_days: Timeline = Timeline.new(),
+  announced_days: Timeline = Timeline.new(),
+}
+  // The timelines are indexes, which hold just what the record does.
+  claim every day: Day, stage: Stage {
+    @declared_days.has(day, stage) == (@declarations.get(day) == stage)
+  }
+
+  claim every day: Day, stage: Stage {
+    @announced_days.has(day, stage) == @notices.has(Notice { day, stage })
+  }
+
+pub Council is Equal {
+  fn equals(self, other: Council) -> Bool {
+    @declarations == other.declarations and @notices == other.notices
+  }
 }
 
 pub fn Council.new() -> Council { Council {} }
 
 // Declarations may come in any order. A second one for the same day corrects the first.
-pub fn Council.declare(edit self, day: Day, stage: Stage) { @declarations[day] = stage }
+pub fn Council.declare(edit self, day: Day, stage: Stage) {
+  if @declarations.put(day, stage) is some(mistaken) { @declared_days.remove(day, mistaken) }
+  @declared_days.add(day, stage)
+}
 
 // Returns false, and records nothing, if the notice is stricter than the stage declared that day.
 pub fn Council.announce(edit self, notice: Notice) -> Bool {
   if notice.stage > @declared(notice.day).stage { return false }
   @notices.push(notice)
+  @announced_days.add(notice.day, notice.stage)
   true
 }
 
@@ -121,12 +142,7 @@ fn Council.last_declaration(self, through: Day, is_wanted: pure fn(Stage) -> Boo
     if day <= through and is_wanted(stage) { result is some(last) and day <= last }
   }
 
-  var last: Day? = none
-  for day, stage in @declarations {
-    if day <= through and is_wanted(stage) { last = max(day, last else day) }
-  }
-
-  last
+  @declared_days.last_through(through, is_wanted)
 }
 
 fn Council.first_declaration(self, after: Day?, through: Day) -> Day? {
@@ -138,12 +154,8 @@ fn Council.first_declaration(self, after: Day?, through: Day) -> Day? {
     if is_after(day, after) and day <= through { result is some(first) and first <= day }
   }
 
-  var first: Day? = none
-  for day, _ in @declarations {
-    if is_after(day, after) and day <= through { first = min(day, first else day) }
-  }
-
-  first
+  from = if after is some(day) { try Day.of(day + 1) } else { calendar_start }
+  @declared_days.first_between(from, through, mildest: 0)
 }
 
 fn is_after(day: Day, other: Day?) -> Bool { day > (other else return true) }
@@ -160,14 +172,7 @@ fn Council.first_notice(self, stage: Stage, from: Day, through: Day) -> Day? {
     }
   }
 
-  var first: Day? = none
-  for notice in @notices {
-    if notice.stage >= stage and from <= notice.day <= through {
-      first = min(notice.day, first else notice.day)
-    }
-  }
-
-  first
+  @announced_days.first_between(from, through, mildest: stage)
 }
 
 pub proof fn spell_lasts(council: Council, from: Int, through: Int) {

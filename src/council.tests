@@ -56,3 +56,10 @@ test "declaring normal in a zone that's always been normal changes nothing" {
   expect council_of([(10, 0)], []).declared(20) == always_normal
   expect council_of([(5, 1), (10, 0)], []).declared(20) == Spell { stage: 0, since: 10 }
 }
+
+test "two councils are equal if their records are, whatever was corrected on the way" {
+  council = council_of([(10, 1), (20, 2)], [])
+  expect council == council_of([(20, 3), (10, 1), (20, 2)], [])
+  expect council != council_of([(10, 1), (20, 3)], [])
+  expect council != council_of([(10, 1), (20, 2)], [(10, 1)])
+}
