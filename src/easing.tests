@@ -37,3 +37,10 @@ test "what's needed changes when the season does" {
     Need { source: "lake", from: time.Date.from_day_number(3), minimum: 50 },
   ]
 }
+
+test "what's needed is also enough for a stricter stage with a higher threshold" {
+  seasons = Seasons.of([Season { start: MonthDay { month: 1, day: 1 }, thresholds: [40, 60] }])
+    else panic("one season is enough")
+  expect step_on(0, Gauge.new("lake", seasons), Spell { stage: 1, since: 0 })?.needs
+    == [Need { source: "lake", from: time.Date.from_day_number(1), minimum: 60 }]
+}
