@@ -3,7 +3,7 @@ pub module
 
 import time
 import ./advisor { Advisor }
-import ./seasons { Seasons, Storage }
+import ./seasons { Season, Seasons, Storage }
 import ./stages { Day, Spell, Stage }
 
 // With no days left, easing is recommended already, and waits only for the council.
@@ -46,8 +46,30 @@ pub fn next_step(advisor: Advisor, storage: Spell, declared: Spell, today: Day) 
   Easing { from: spell.stage, days_done, days_left, needs }
 }
 
+// The storage that a reader of one source's needs takes a day to call for.
+spec fn minimum_in(needs: [Need], day: Int) -> Storage? {
+  last = try needs.last()
+  if last.from.day_number() <= day {
+    last.minimum
+  } else {
+    minimum_in(needs[..needs.size - 1], day)
+  }
+}
+
+// Whether a reading is clear of the stage exactly when it's at or above the minimum.
+spec fn is_just_enough(minimum: Storage, season: Season, stage: Stage) -> Bool {
+  every storage: Storage { (season.stage_at(storage) < stage) == (storage >= minimum) }
+}
+
 // The season may change before the period ends, and then so does the storage that's needed.
 fn needs_of(source: Str, seasons: Seasons, stage: Stage, today: Day, days_left: Int) -> List<Need> {
+  claim every day: Day {
+    if today < day <= today + days_left {
+      minimum_in(result, day) is some(minimum)
+        and is_just_enough(minimum, seasons.on(time.Date.from_day_number(day)), stage)
+    }
+  }
+
   var needs = List<Need>()
   for ahead in 1..=days_left {
     // The calendar ends in 9999.
