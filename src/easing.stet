@@ -4,7 +4,7 @@ pub module
 import time
 import ./advisor { Advisor }
 import ./seasons { Season, Seasons, Storage }
-import ./stages { Day, Spell, Stage }
+import ./stages { Day, Spell, Stage, calendar_end }
 
 // With no days left, easing is recommended already, and waits only for the council.
 pub data Easing {
@@ -70,12 +70,28 @@ fn needs_of(source: Str, seasons: Seasons, stage: Stage, today: Day, days_left: 
     }
   }
 
+  // The calendar ends in 9999.
+  last_day = today + min(days_left, calendar_end - today)
   var needs = List<Need>()
-  for ahead in 1..=days_left {
-    // The calendar ends in 9999.
-    date = time.Date.from_day_number(Day.of(today + ahead) else break)
-    minimum = seasons.on(date).thresholds[stage - 1]
+  for day in today + 1..last_day + 1 {
+    invariant every need in needs { need.from.day_number() < day }
+    invariant every past: Day {
+      if today < past < day {
+        minimum_in(needs, past) is some(minimum)
+          and is_just_enough(minimum, seasons.on(time.Date.from_day_number(past)), stage)
+      }
+    }
+
+    spec before = needs
+    date = time.Date.from_day_number(day)
+    prove date.day_number() == day
+    minimum = seasons.on(date).least_clear(stage)
+    prove is_just_enough(minimum, seasons.on(date), stage)
     if needs.last()?.minimum != minimum { needs.push(Need { source, from: date, minimum }) }
+    prove minimum_in(needs, day) == minimum
+    prove every past: Day {
+      if past < day { minimum_in(needs, past) == minimum_in(before, past) }
+    }
   }
 
   needs

@@ -45,6 +45,15 @@ pub fn Season.stage_at(self, storage: Storage) -> Stage {
   last_crossed + 1
 }
 
+// Returns the least storage that's clear of the stage, and so of every stricter one.
+pub fn Season.least_clear(self, stage: Stage) -> Storage {
+  require 1 <= stage <= @thresholds.size
+
+  claim every storage: Storage { (@stage_at(storage) < stage) == (storage >= result) }
+
+  @thresholds[stage - 1..].max() else panic("the stage has a threshold")
+}
+
 // Each season lasts until the next one starts, and the last runs on into the new year.
 pub type Seasons { pub readonly in_order: List<Season> } where not in_order.is_empty()
   claim every later, season in @in_order {
