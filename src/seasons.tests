@@ -37,3 +37,9 @@ test "every day needs exactly one season" {
 }
 
 expect MonthDay.read(each("02-30", "13-01", "6-1", "2027-06-01", "")) is none
+
+test "a season that's drafted in code starts on a day that a plan file could name" (
+  start: MonthDay,
+) {
+  expect MonthDay.read("{start}") == start
+}
