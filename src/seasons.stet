@@ -10,8 +10,11 @@ pub type Amount = Decimal(3)
 
 pub fn parse_storage(text: Str) -> Storage? { Storage.of(try Amount.read(text)) }
 
-// A day that comes every year, written as 06-01.
+const leap_year = 2000  // It has every day that any year has.
+
+// A day of the year, written as 06-01.
 pub data MonthDay { month: time.Month, day: time.Day }
+  where day <= time.days_in_month(leap_year, month)
 
 MonthDay is Ordered
 
@@ -27,7 +30,7 @@ pub MonthDay is FromText {
   misfit = "must be a month and a day, such as 06-01"
 
   fn read(text: Str) -> MonthDay? {
-    date = try time.Date.parse("2000-{text}")  // 2000 is a leap year, so it has every day.
+    date = try time.Date.parse("{leap_year}-{text}")
     MonthDay { month: date.month, day: date.day }
   }
 }

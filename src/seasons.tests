@@ -43,3 +43,9 @@ test "a season that's drafted in code starts on a day that a plan file could nam
 ) {
   expect MonthDay.read("{start}") == start
 }
+
+test "a season may start on any day of a leap year" {
+  date =
+    time.Date { year: 2028, month: 1, day: 1 }.plus_days(each(0..366)) else panic("it's in 2028")
+  expect MonthDay.read("{date}"[5..]) == MonthDay { month: date.month, day: date.day }
+}
