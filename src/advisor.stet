@@ -24,6 +24,14 @@ pub spec fn Advisor.has_recovered(self, spell: Spell, today: Int) -> Bool {
     and @stayed_clear(spell.stage, today, @periods.recovery_days)
 }
 
+// Whether just so many days of the spell's recovery period are done, and no more.
+pub spec fn Advisor.has_done(self, days: Int, spell: Spell, today: Int) -> Bool {
+  most = min(@periods.recovery_days, today - spell.since)
+  0 <= days <= most
+    and @stayed_clear(spell.stage, today, days)
+    and (days == most or not @stayed_clear(spell.stage, today, days + 1))
+}
+
 // Whether some source's trigger for the stage has held on every day of the trigger period.
 pub spec fn Advisor.is_triggered(self, stage: Int, today: Int) -> Bool {
   any gauge in @gauges { gauge.held_throughout(stage, today, @periods.trigger_days) }
@@ -41,6 +49,7 @@ pub fn Advisor.recovery_days(self, spell: Spell, today: Day) -> Int {
 
   claim 0 <= result <= @periods.recovery_days and @stayed_clear(spell.stage, today, result)
   claim (result == @periods.recovery_days) == @has_recovered(spell, today)
+  claim @has_done(result, spell, today)
 
   var days = min(@periods.recovery_days, today - spell.since)
   for gauge in @gauges { days = gauge.clear_days(spell.stage, today, at_most: days) }

@@ -185,6 +185,16 @@ pub fn Zone.easing(self, date: time.Date) -> Easing? {
       and @recommended_on(day) == if step.days_left == 0 { step.from - 1 } else { step.from }
   }
 
+  // It counts every day that it may, since storage or the council last moved to that stage.
+  claim if result is some(step) {
+    spells = [@advisor.spell_on(day), @council.spell_on(day)]
+    any latest in spells {
+      latest.stage == stricter
+        and @advisor.has_done(step.days_done, latest, day)
+        and every spell in spells { spell.stage < stricter or spell.since <= latest.since }
+    }
+  }
+
   today = date.day_number()
   easing.next_step(@advisor, @storage_spell(today), @council.declared(today), today)
 }
