@@ -66,6 +66,11 @@ pub spec fn Council.may_enforce(self, stage: Int, today: Int, notice_days: Int) 
   }
 }
 
+// Whether the oldest notice that counts for the stage's bans came out just so many days ago.
+pub spec fn Council.has_notice_aged(self, stage: Int, today: Int, days: Int) -> Bool {
+  @may_enforce(stage, today, days) and not @may_enforce(stage, today, days + 1)
+}
+
 // The declared stage on a day. Nothing changes it but a declaration of another stage on that day.
 pub spec fn Council.spell_on(self, today: Int) -> Spell {
   decreases today - calendar_start + 1
@@ -100,6 +105,10 @@ pub fn Council.declared(self, today: Day) -> Spell {
 pub fn Council.standing(self, stage: Stage, today: Day, notice_days: Size) -> Standing {
   claim (result is :not_declared) == not @stays_declared(stage, today, today)
   claim (result is :enforceable) == @may_enforce(stage, today, notice_days)
+  claim (result is :not_declared | :not_announced) == not @may_enforce(stage, today, 0)
+  claim if result is :notice_running(days_left) {
+    0 < days_left <= notice_days and @has_notice_aged(stage, today, notice_days - days_left)
+  }
 
   // A notice from before the bans were last lifted doesn't announce their return.
   imposed = @imposed_on(stage, today) else return :not_declared

@@ -20,12 +20,22 @@ pub type Ruling =
 // With no holder, the question is about the general public.
 pub data Question { use: Use, holder: Text?, today: Day }
 
+pub spec fn Exemption.covers(self, question: Question) -> Bool {
+  @use == question.use.name
+    and @from <= question.today <= @through
+    and (@holder is none or @holder == question.holder)
+}
+
 pub spec fn is_exempt(question: Question, exemptions: [Exemption]) -> Bool {
-  any exemption in exemptions {
-    exemption.use == question.use.name
-      and exemption.from <= question.today <= exemption.through
-      and (exemption.holder is none or exemption.holder == question.holder)
-  }
+  any exemption in exemptions { exemption.covers(question) }
+}
+
+// Whether the longest-lasting exemption that covers the question ends on that day.
+pub spec fn is_exempt_through(question: Question, exemptions: [Exemption], last: Int) -> Bool {
+  (any exemption in exemptions { exemption.covers(question) and exemption.through == last })
+    and every exemption in exemptions {
+      if exemption.covers(question) { exemption.through <= last }
+    }
 }
 
 // The council and the exemptions are those of the zone that's asked about.
@@ -62,6 +72,7 @@ pub fn rule_on(
 // Returns the last day of the longest-lasting exemption that applies today.
 fn exempt_through(question: Question, exemptions: [Exemption]) -> Day? {
   claim (result is not none) == is_exempt(question, exemptions)
+  claim if result is some(last) { is_exempt_through(question, exemptions, last) }
 
   var last: Day? = none
   for exemption in exemptions {

@@ -167,6 +167,24 @@ pub fn Zone.rule_on(self, use: Use, holder: Text?, date: time.Date) -> Ruling {
       and not rulings.is_exempt(asked, @exemptions))
   claim if result is :exempt(_) { rulings.is_exempt(asked, @exemptions) }
 
+  // A use that's allowed is given the right reason, and the right date.
+  spec is_declared =
+    use.banned_from is some(stage) and @council.stays_declared(stage, asked.today, asked.today)
+  claim (result is :allowed) == not is_declared
+  claim (result is :exempt(_)) == (is_declared and rulings.is_exempt(asked, @exemptions))
+  claim if result is :exempt(through) {
+    rulings.is_exempt_through(asked, @exemptions, through.day_number())
+  }
+
+  claim if result is :awaiting_notice and use.banned_from is some(stage) {
+    not @council.may_enforce(stage, asked.today, 0)
+  }
+
+  claim if result is :notice_running(days_left) and use.banned_from is some(stage) {
+    0 < days_left <= @advisor.periods.notice_days
+      and @council.has_notice_aged(stage, asked.today, @advisor.periods.notice_days - days_left)
+  }
+
   question = Question { use, holder, today: date.day_number() }
   rulings.rule_on(question, @council, @exemptions, @advisor.periods.notice_days)
 }
