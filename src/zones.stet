@@ -7,6 +7,7 @@ import time
 import ./advisor { Advisor }
 import ./council { Council }
 import ./easing { Easing }
+import ./gauge { Gauge }
 import ./plan { Use }
 import ./rulings { Exemption, Question, Ruling }
 import ./seasons { Storage }
@@ -217,24 +218,46 @@ pub fn Zone.easing(self, date: time.Date) -> Easing? {
   easing.next_step(@advisor, @storage_spell(today), @council.declared(today), today)
 }
 
-pub fn Zone.sources(self, date: time.Date) -> List<SourceStatus> {
+// Whether these are the source's triggers on the date, each with its threshold and its counts.
+pub spec fn are_triggers_of(triggers: [Trigger], gauge: Gauge, date: time.Date) -> Bool {
   today = date.day_number()
-  @advisor.gauges.map(gauge => {
-    var triggers = List<Trigger>()
-    for index, threshold in gauge.seasons.on(date).thresholds {
-      stage = index + 1
-      triggers.push(Trigger {
-        stage,
-        threshold,
-        held_days: gauge.held_days(stage, today),
-        clear_days: gauge.clear_days(stage, today),
-      })
-    }
+  thresholds = gauge.seasons.on(date).thresholds
+  triggers.size == thresholds.size and every i, trigger in triggers {
+    trigger.stage == i + 1
+      and trigger.threshold == thresholds[i]
+      and trigger.held_days == gauge.days_held(i + 1, today)
+      and trigger.clear_days >= 0
+      and not gauge.is_clear(i + 1, today - trigger.clear_days)
+      and every day in today - trigger.clear_days + 1..=today { gauge.is_clear(i + 1, day) }
+  }
+}
 
-    latest =
-      gauge.latest(today).map(((day, reading)) => (time.Date.from_day_number(day), reading.storage))
-    SourceStatus { source: gauge.source, latest, triggers }
-  })
+pub fn Zone.sources(self, date: time.Date) -> List<SourceStatus> {
+  claim result.size == @advisor.gauges.size and every i, gauge in @advisor.gauges {
+    result[i].source == gauge.source and are_triggers_of(result[i].triggers, gauge, date)
+  }
+
+  @advisor.gauges.map(gauge => source_status(gauge, date))
+}
+
+fn source_status(gauge: Gauge, date: time.Date) -> SourceStatus {
+  claim result.source == gauge.source and are_triggers_of(result.triggers, gauge, date)
+
+  today = date.day_number()
+  var triggers = List<Trigger>()
+  for index, threshold in gauge.seasons.on(date).thresholds {
+    stage = index + 1
+    triggers.push(Trigger {
+      stage,
+      threshold,
+      held_days: gauge.held_days(stage, today),
+      clear_days: gauge.clear_days(stage, today),
+    })
+  }
+
+  latest =
+    gauge.latest(today).map(((day, reading)) => (time.Date.from_day_number(day), reading.storage))
+  SourceStatus { source: gauge.source, latest, triggers }
 }
 
 fn Zone.storage_spell(self, today: Day) -> Spell {
