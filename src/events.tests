@@ -23,8 +23,12 @@ test "a malformed line is refused, and never read as something else" {
   expect kind_of("reading lake") fails :bad_reading
   expect kind_of("reading lake 1 200") fails :bad_reading
   expect kind_of("declare north") fails :bad_declaration
+  expect kind_of("declare north watch tomorrow") fails :bad_declaration
   expect kind_of("notice north watch now") fails :bad_notice
   expect kind_of("exempt north lawns through 2027-06-09 for") fails :bad_exemption
+  expect kind_of("exempt north lawns through 2027-06-09 for bowling club") fails :bad_exemption
+  expect kind_of("exempt north lawns through 2027-06-09 except club") fails :bad_exemption
+  expect kind_of("exempt north lawns from 2027-06-09{each("", " for club")}") fails :bad_exemption
   expect kind_of("exempt north lawns through never") fails :bad_date
 }
 

@@ -60,6 +60,9 @@ test "status says why a use is allowed, and when a reading is missing" with scen
       .contains("allowed for now: its ban is declared, but not announced")
     expect status("--on 2027-06-13 --holder bowling-club")
       .contains("lawns        allowed by an exemption through 2027-07-31")
+    expect status("--on 2027-06-13 --holder bowling-club").contains("Uses for bowling-club\n")
+    expect status("--on 2027-06-14")
+      .contains("pools        allowed for now: banned from 2027-06-16")
     expect status("--on 2027-06-19").contains("millbrook not read since 2027-06-18, at 58")
     expect status("--on 2027-05-31").contains("highland never read")
   })
@@ -80,6 +83,20 @@ test "status shows when the recommendation is held up by the declared stage" wit
     write_file("extra", "2027-06-20 declare harbor emergency\n")
     expect status("extra --zone harbor --on 2027-06-30")
       .contains("recommended  warning (storage alone calls for normal)\n")
+  })
+}
+
+test "status dates what easing needs from each change of season" with scenarios {
+  with_demo(() => {
+    expect status("--zone north --on 2027-09-28").ends_with("""
+      Easing from watch to normal
+        recovery  0 of 7 days
+        earliest  2027-10-05
+        needs     highland read daily at 70 or more from 2027-09-29
+                  highland read daily at 60 or more from 2027-10-01
+                  millbrook read daily at 50 or more from 2027-09-29
+
+      """)
   })
 }
 
@@ -175,6 +192,8 @@ test "a mistake in the plan or the events is placed, and nothing is reported" wi
       == refused(1, "bad:3: expected DATE reading SOURCE STORAGE")
     write_file("bad", "\n2027-06-11 notice north warning\n")
     expect run_command("status plan readings bad council")
+      == refused(1, "bad:2: warning isn't declared on the date of this notice")
+    expect run_command("status plan readings council bad")
       == refused(1, "bad:2: warning isn't declared on the date of this notice")
     write_file("bad", demo_plan.replace(`["millbrook"]`, `["lake"]`))
     expect run_command("status bad readings")

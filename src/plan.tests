@@ -27,6 +27,9 @@ test refusal {
   `"name": "watch"`, `"name": "normal"`  => "stages: normal is built in, and can't be listed"
   `"name": "watch"`, `"name": "warning"` => "stages: warning is listed twice"
   `"drinking"`, `"hot tubs"`             => `uses: "hot tubs" isn't a single word`
+  `"drinking"`, `""`                     => `uses: "" isn't a single word`
+  `"highland"`, `"high land"`            => `sources: "high land" isn't a single word`
+  `"harbor"`, `"old harbor"`             => `zones: "old harbor" isn't a single word`
   `["gardens"]`, `["garden"]`            => "stage emergency: garden isn't one of the uses"
   `["millbrook"]`, `[]`                  => "zone harbor: the list is empty"
   `["millbrook"]`, `["lake"]`            => "zone harbor: lake isn't one of the sources"
@@ -34,6 +37,7 @@ test refusal {
   `"watch": 50, `, ""                    => "source millbrook, season 01-01: watch has no threshold"
   `"watch": 50`, `"wtach": 50`           => "source millbrook, season 01-01: wtach isn't one of the listed stages"
   `37.5`, `50.001`                       => "source millbrook, season 01-01: the threshold for warning is above that of a milder stage"
+  `25`, `37.501`                         => "source millbrook, season 01-01: the threshold for emergency is above that of a milder stage"
   `37.5`, `50`                           => "accepted"
   `"notice_days": 2`, `"notice_days": 0` => "accepted"
 }
