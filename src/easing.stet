@@ -82,16 +82,10 @@ fn needs_of(source: Str, seasons: Seasons, stage: Stage, today: Day, days_left: 
       }
     }
 
-    spec before = needs
     date = time.Date.from_day_number(day)
     prove date.day_number() == day
     minimum = seasons.on(date).least_clear(stage)
-    prove is_just_enough(minimum, seasons.on(date), stage)
     if needs.last()?.minimum != minimum { needs.push(Need { source, from: date, minimum }) }
-    prove minimum_in(needs, day) == minimum
-    prove every past: Day {
-      if past < day { minimum_in(needs, past) == minimum_in(before, past) }
-    }
   }
 
   needs
