@@ -74,7 +74,7 @@ An exemption with no `for` is for everyone in its zone. Declaring `normal` lifts
   however many stages that skips. A missing reading pauses that count, and a clear one restarts it.
 - **Easing.** The next milder stage is recommended once every source has been clear of the present
   stage for `recovery_days` in a row. A dip or a missing reading restarts that count, and so does
-  each change of stage.
+  each change of stage. The storage stage and the declared stage, below, each keep their own count.
 - **Declarations.** Only the council changes the declared stage, and it may choose any. The *storage
   stage* follows the readings alone. The recommendation is the same, unless the declared stage is
   stricter. Then it's the declared stage, or the one below while that stage's own recovery period
@@ -141,16 +141,19 @@ that compare two days, or two kinds of answer, are in [src/proved.stet](src/prov
 - A stage is enforceable exactly when it was announced, the notice has run, and it has stayed declared
   since that notice. A use is ruled banned exactly when its stage is enforceable, and no exemption
   covers that holder, use and day.
+- A use that isn't banned gets the right reason, with its days of notice left or its exemption's end.
+- Each trigger is listed with that day's threshold, and just the days that it has held or been clear.
 - The history gives each day the stages of that day's status, in order, and lists only changes.
-- Easing counts only clear days as done, and has no days left exactly when the step is recommended.
+- Easing counts as done just the clear days in a row since storage or the council last moved to that
+  stage, up to the recovery period. It has no days left exactly when the step is recommended.
+- The storage that's worked out for a source, for each day that's left, is the least that's clear.
+  Gathering each source's needs into the zone's answer is only tested.
 - Nothing in a zone's record that's dated later changes a day's stages, or which uses are banned.
 
 **Only tested**
 - Reading the plan's JSON and the events' lines, and which plans are accepted or refused.
-- The reason that's given for a refused event, or for a use being allowed, and the dates that go
-  with it.
-- The thresholds, counts and latest readings that `Zone.sources` lists.
-- How many days of easing are left, when some are, and the storage that they need.
+- The reason that's given for a refused event.
+- The latest reading that `Zone.sources` lists.
 - The printed reports, today's date and the exit codes.
 
 Tests compare each day's stages, rulings and triggers with a separate model over generated droughts.
@@ -158,3 +161,4 @@ Those have three zones that share sources, different seasons, missing readings, 
 same-day corrections. They also check that what easing is said to need is enough, and that nothing
 less will do. A script replays a century of daily readings from 20 sources into 50 zones, which takes
 about half a second and 170 MB. Another limits the time for centuries of declarations and notices.
+The time also grows with the days from the first event to the date, and with the plan's periods.
