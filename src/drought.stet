@@ -120,7 +120,9 @@ fn Replay.new(plan: Plan) -> Replay {
   claim result.has_filed(plan, [], [])
 
   var gauges = Map<Text, Gauge>(), zones = Map<Text, Decisions>()
-  for name, seasons in plan.sources { gauges[name] = Gauge.new(name, seasons) }
+  for name, seasons in plan.sources {
+    gauges[name] = Gauge.new(name, seasons, plan.allowance(name))
+  }
 
   for name, _ in plan.zones {
     zones[name] = Decisions { council: Council.new(), exemptions: [] }
@@ -145,6 +147,7 @@ fn Replay.apply(edit self, event: Event) {
       (old @gauges).get(name) is some(before)
         and gauge.source == before.source
         and gauge.seasons == before.seasons
+        and gauge.allowance == before.allowance
         and every day: Int {
           gauge.readings.get(day)?.storage
             == (reading_in(event, name, day) else before.readings.get(day)?.storage)

@@ -33,13 +33,16 @@ pub spec fn exemption_in(event: Event, zone: Text) -> Exemption? {
   Exemption { use, holder, from: event.date.day_number(), through: through.day_number() }
 }
 
-// Whether the gauge has the source's seasons, and for each day, the last of its readings in the
-// list.
+// Whether the gauge has the source's seasons and allowance, and for each day, the last of its
+// readings in the list.
 pub spec fn is_gauge_of(gauge: Gauge, source: Text, plan: Plan, events: [Event]) -> Bool {
-  gauge.source == source and plan.sources.get(source) == gauge.seasons and every day: Int {
-    gauge.readings.get(day)?.storage
-      == events.filter_map(event => reading_in(event, source, day)).last()
-  }
+  gauge.source == source
+    and plan.sources.get(source) == gauge.seasons
+    and gauge.allowance == plan.allowance(source)
+    and every day: Int {
+      gauge.readings.get(day)?.storage
+        == events.filter_map(event => reading_in(event, source, day)).last()
+    }
 }
 
 // Whether the council has, for each day, the last of the zone's declarations in the list.

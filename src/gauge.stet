@@ -7,7 +7,7 @@ pub module
 
 import time
 import ./seasons { Seasons, Storage }
-import ./stages { Day, Stage, calendar_start }
+import ./stages { Allowance, Day, Stage, calendar_start }
 
 // `stage` is the strictest stage whose threshold the storage was below.
 pub data Reading { storage: Storage, stage: Stage }
@@ -15,6 +15,7 @@ pub data Reading { storage: Storage, stage: Stage }
 pub type Gauge {
   pub readonly source: Text,
   pub readonly seasons: Seasons,
+  pub readonly allowance: Allowance,
   pub readonly readings: Map<Int, Reading>,  // by day
   pub readonly first_day: Day?,
 }
@@ -27,8 +28,8 @@ pub type Gauge {
     }
   }
 
-pub fn Gauge.new(take source: Text, take seasons: Seasons) -> Gauge {
-  Gauge { source, seasons, readings: Map(), first_day: none }
+pub fn Gauge.new(take source: Text, take seasons: Seasons, allowance: Allowance = 0) -> Gauge {
+  Gauge { source, seasons, allowance, readings: Map(), first_day: none }
 }
 
 // Readings may come in any order. A second one for the same day corrects the first.

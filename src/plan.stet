@@ -3,7 +3,7 @@ pub module
 
 import json { Json }
 import ./seasons { MonthDay, Season, Seasons, Storage }
-import ./stages { Stage, is_word }
+import ./stages { Allowance, Stage, is_word }
 
 pub type Days = Int where it >= 1
 
@@ -18,7 +18,8 @@ pub data Draft {
   uses: List<Text>,
   stages: List<DraftStage>,  // from the mildest to the strictest
   sources: Map<Text, List<DraftSeason>>,
-  zones: Map<Text, List<Text>>,  // the sources that serve each zone
+  zones: Map<Text, List<Text>>,            // the sources that serve each zone
+  gap_days: Map<Text, Allowance> = Map(),  // by source
 }
 
 // A stage also keeps the bans of the stages before it.
@@ -46,7 +47,10 @@ pub type Plan {
   pub readonly uses: List<Use>,
   pub readonly sources: Map<Text, Seasons>,
   pub readonly zones: Map<Text, List<Text>>,
+  pub readonly gap_days: Map<Text, Allowance>,
 }
+
+pub fn Plan.allowance(self, source: Str) -> Allowance { @gap_days.get(source) else 0 }
 
 pub fn Plan.from_json(source: [u8]) -> Plan fails InvalidPlan {
   // A misspelled field is refused, so that a rule can't go missing unnoticed.
@@ -83,6 +87,10 @@ pub fn Plan.new(draft: Draft) -> Plan fails InvalidPlan {
   }
 
   claim if succeeds { identical(result.zones, draft.zones) }
+  claim if succeeds {
+    every name, _ in draft.sources { result.allowance(name) == (draft.gap_days.get(name) else 0) }
+  }
+
   claim if succeeds {
     every name, drafts in draft.sources {
       result.sources.get(name) is some(seasons) and are_drafted(seasons, drafts, stage_names)
@@ -127,6 +135,10 @@ pub fn Plan.new(draft: Draft) -> Plan fails InvalidPlan {
     }
   }
 
+  for source, _ in draft.gap_days {
+    if not draft.sources.has(source) { refuse("gap_days: {source} isn't one of the sources") }
+  }
+
   var sources = Map<Text, Seasons>()
   for name, drafts in draft.sources { sources[name] = check_seasons(name, drafts, listed_stages) }
 
@@ -142,6 +154,7 @@ pub fn Plan.new(draft: Draft) -> Plan fails InvalidPlan {
     uses: draft.uses.map(name => Use { name, banned_from: first_ban(draft.stages, name) }),
     sources,
     zones: draft.zones,
+    gap_days: draft.gap_days,
   }
 }
 

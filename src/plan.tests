@@ -51,3 +51,25 @@ test "a value that's out of range, or a misspelled field, is named" {
   expect refusal(`"10-01"`, `"10-32"`).contains("must be a month and a day")
   expect refusal(`"harbor"`, `"north"`).contains("north")
 }
+
+test "a source has the allowance that's listed for it, or else 0" {
+  days = each(0, 1, 31)
+  plan =
+    Plan.from_json(demo.replace(`"zones"`, `"gap_days": {"highland": ` + "{days}" + `}, "zones"`))
+  expect plan.allowance("highland") == days and plan.allowance("millbrook") == 0
+  expect Plan.from_json(demo).allowance("highland") == 0
+}
+
+fn gap_days_refusal(value: Str) -> Text { refusal(`"zones"`, "\"gap_days\": {value}, \"zones\"") }
+
+test "an allowance has to be a whole number from 0 to 31, for one of the sources" {
+  expect gap_days_refusal(`{}`) == "accepted"
+  expect gap_days_refusal(`{"laek": 0}`) == "gap_days: laek isn't one of the sources"
+  for days in ["-1", "32", "1.5", `"2"`, "null", "true"] {
+    expect gap_days_refusal(`{"highland": ` + days + `}`).contains("gap_days")
+  }
+
+  for value in ["2", "null", "[]", `{"highland": 1, "highland": 2}`] {
+    expect gap_days_refusal(value).contains("gap_days")
+  }
+}

@@ -8,6 +8,9 @@ pub type Stage = Size
 
 pub type Day = time.DayNumber
 
+// For how many days in a row a source may go unread without restarting recovery.
+pub type Allowance = Int where 0 <= it <= 31
+
 // A stage, and the day on which the zone reached it.
 pub data Spell { stage: Stage, since: Day }
 
