@@ -2,7 +2,7 @@
 //
 // A source has a trigger for each stage. It holds on a day when storage was read below that stage's
 // threshold, and is clear on a day when storage was read at or above it. On a day with no reading,
-// it's neither.
+// it's neither, but a recent reading may excuse the source.
 pub module
 
 import time
@@ -74,6 +74,61 @@ pub spec fn Gauge.calls_for(self, stage: Int, today: Int, trigger_days: Int) -> 
   @holds(stage, today) and @days_held(stage, today) >= trigger_days
 }
 
+// The day of the most recent reading, up to and including today.
+pub spec fn Gauge.last_read(self, today: Int) -> Int? {
+  decreases today - calendar_start + 1
+
+  claim if result is some(day) { day <= today and @readings.has(day) }
+  claim every day, _ in @readings {
+    if day <= today { result is some(last) and day <= last }
+  }
+
+  if today < calendar_start { return none }
+  if @readings.has(today) { today } else { @last_read(today - 1) }
+}
+
+// Whether a reading is still within the allowance on a later day, and is clear of the stage by the
+// season of its own day and of every day since.
+pub spec fn Gauge.stands(self, stage: Int, read_on: Int, through: Int) -> Bool {
+  through - read_on <= @allowance and @readings.get(read_on) is some(reading) and every day: Day {
+    if read_on <= day <= through { @stage_on(day, reading.storage) < stage }
+  }
+}
+
+pub spec fn Gauge.is_excused(self, stage: Int, today: Int) -> Bool {
+  @last_read(today) is some(read_on) and read_on < today and @stands(stage, read_on, today)
+}
+
+// Whether the source is excused today and, if it stays unread, until just before the day it's due.
+pub spec fn Gauge.is_due(self, due: Int, stage: Int, today: Int) -> Bool {
+  @last_read(today) is some(read_on)
+    and read_on < today < due
+    and @stands(stage, read_on, due - 1)
+    and not @stands(stage, read_on, due)
+}
+
+// Returns the first day on which the source wouldn't be excused if it were still unread, or none if
+// it isn't excused today. That day may be past the end of the calendar.
+pub fn Gauge.due_day(self, stage: Stage, today: Day) -> Int? {
+  claim (result is not none) == @is_excused(stage, today)
+  claim if result is some(due) { @is_due(due, stage, today) }
+
+  (read_on, reading) = try @latest(today, max_age: @allowance)
+  if read_on == today { return none }
+
+  var due: Int = read_on
+  while due <= read_on + @allowance {
+    if Day.of(due) is some(day) and @stage_on(day, reading.storage) >= stage { break }
+    due += 1
+  }
+
+  if due > today { due } else { none }
+}
+
+fn Gauge.stage_on(self, day: Day, storage: Storage) -> Stage {
+  @seasons.on(time.Date.from_day_number(day)).stage_at(storage)
+}
+
 // Returns how many days in a row, ending today, the trigger has been clear.
 pub fn Gauge.clear_days(self, stage: Stage, today: Day, at_most: Int = Int.max_value()) -> Int {
   require at_most >= 0
@@ -135,9 +190,15 @@ pub fn Gauge.triggered_stage(self, today: Day, trigger_days: Int) -> Stage {
 }
 
 // Returns the most recent reading, up to and including today's.
-pub fn Gauge.latest(self, today: Day) -> (Day, Reading)? {
+pub fn Gauge.latest(self, today: Day, max_age: Int = Int.max_value()) -> (Day, Reading)? {
+  claim (result is not none) == (@last_read(today) is some(day) and today - day <= max_age)
+  claim if result is some((day, reading)) {
+    @last_read(today) == day and @readings.get(day) == reading
+  }
+
   first_day = try @first_day
   for day in reverse first_day..=today {
+    if today - day > max_age { break }
     if @readings.get(day) is some(reading) { return (day, reading) }
   }
 
