@@ -11,25 +11,48 @@ import ./stages { Day, Spell, Stage, always_normal, calendar_start }
 // Zones that have a source in common share its gauge.
 pub data Advisor { gauges: List<Frozen<Gauge>>, periods: Periods } where not gauges.is_empty()
 
-// Whether every source was read, and was clear of the stage, on each of the last so many days.
-pub spec fn Advisor.stayed_clear(self, stage: Int, today: Int, days: Int) -> Bool {
-  every gauge in @gauges {
-    every day in today - days + 1..=today { gauge.is_clear(stage, day) }
-  }
+// What a day does to a stage's count of recovery days.
+pub type Effect = counts | pauses | restarts
+
+// Whether the day is a recovery day: every source was read, and was clear of the stage.
+pub spec fn Advisor.counts(self, stage: Int, day: Int) -> Bool {
+  every gauge in @gauges { gauge.is_clear(stage, day) }
 }
 
-// Whether a whole recovery period of clear days has passed since the spell began.
+pub spec fn Advisor.is_paused(self, stage: Int, day: Int) -> Bool {
+  (every gauge in @gauges { gauge.is_clear(stage, day) or gauge.is_excused(stage, day) })
+    and any gauge in @gauges { gauge.is_excused(stage, day) }
+}
+
+// Whether so many days have counted, with only paused days between them and since the last.
+pub spec fn Advisor.stayed_clear(self, stage: Int, today: Int, days: Int) -> Bool {
+  decreases today - calendar_start + 1
+
+  if days <= 0 or today < calendar_start { return days <= 0 }
+  if @counts(stage, today) { return @stayed_clear(stage, today - 1, days - 1) }
+  @is_paused(stage, today) and @stayed_clear(stage, today - 1, days)
+}
+
+// The spell's count of recovery days. It goes on rising after the recovery period is complete.
+pub spec fn Advisor.count_on(self, spell: Spell, today: Int) -> Int {
+  decreases today - spell.since
+
+  claim 0 <= result <= max(today - spell.since, 0)
+  claim every days in 0..=result { @stayed_clear(spell.stage, today, days) }
+
+  if today <= spell.since { return 0 }
+  if @counts(spell.stage, today) { return @count_on(spell, today - 1) + 1 }
+  if @is_paused(spell.stage, today) { @count_on(spell, today - 1) } else { 0 }
+}
+
+// Whether a whole recovery period has been counted since the spell began, and not restarted.
 pub spec fn Advisor.has_recovered(self, spell: Spell, today: Int) -> Bool {
-  today - spell.since >= @periods.recovery_days
-    and @stayed_clear(spell.stage, today, @periods.recovery_days)
+  @count_on(spell, today) >= @periods.recovery_days
 }
 
 // Whether just so many days of the spell's recovery period are done, and no more.
 pub spec fn Advisor.has_done(self, days: Int, spell: Spell, today: Int) -> Bool {
-  most = min(@periods.recovery_days, today - spell.since)
-  0 <= days <= most
-    and @stayed_clear(spell.stage, today, days)
-    and (days == most or not @stayed_clear(spell.stage, today, days + 1))
+  days == min(@count_on(spell, today), @periods.recovery_days)
 }
 
 // Whether some source's trigger for the stage has held on every day of the trigger period.
@@ -43,6 +66,37 @@ pub spec fn Advisor.calls_for(self, stage: Int, today: Int) -> Bool {
   any gauge in @gauges { gauge.calls_for(stage, today, @periods.trigger_days) }
 }
 
+pub fn Advisor.effect(self, stage: Stage, day: Day) -> Effect {
+  claim (result is :counts) == @counts(stage, day)
+  claim (result is :pauses) == @is_paused(stage, day)
+
+  var effect = Effect.counts
+  for gauge in @gauges {
+    match gauge.readings.get(day) {
+      some(reading) if reading.stage < stage => {}
+      none if gauge.due_day(stage, day) is not none => effect = :pauses
+      else => return :restarts
+    }
+  }
+
+  effect
+}
+
+// Moves a spell's count on from yesterday. A walk through the days carries the count like this,
+// since pauses can make the way back to the start of a recovery period very long.
+pub fn Advisor.next_count(self, spell: Spell, count: Int, today: Day) -> Int {
+  proved require today <= spell.since or count == @count_on(spell, today - 1)
+
+  claim result == @count_on(spell, today)
+
+  if today <= spell.since { return 0 }
+  match @effect(spell.stage, today) {
+    :counts => count + 1
+    :pauses => count
+    :restarts => 0
+  }
+}
+
 // Returns how many days of the spell's recovery period are done. The day it began isn't one.
 pub fn Advisor.recovery_days(self, spell: Spell, today: Day) -> Int {
   require spell.since <= today
@@ -51,25 +105,36 @@ pub fn Advisor.recovery_days(self, spell: Spell, today: Day) -> Int {
   claim (result == @periods.recovery_days) == @has_recovered(spell, today)
   claim @has_done(result, spell, today)
 
-  var days = min(@periods.recovery_days, today - spell.since)
-  for gauge in @gauges { days = gauge.clear_days(spell.stage, today, at_most: days) }
+  var days = 0, day = today
+  while days < @periods.recovery_days and day > spell.since {
+    invariant days + @count_on(spell, day) == @count_on(spell, today)
+
+    match @effect(spell.stage, day) {
+      :counts => days += 1
+      :pauses => {}
+      :restarts => break
+    }
+
+    day -= 1
+  }
+
   days
 }
 
 // Returns the spell's stage, or the one below it once it has recovered.
-fn Advisor.eased_stage(self, spell: Spell, today: Day) -> Stage {
-  require spell.since <= today
+pub fn Advisor.eased_stage(self, spell: Spell, count: Int) -> Stage {
+  claim every today: Int {
+    if count == @count_on(spell, today) {
+      result == spell.stage - if spell.stage > 0 and @has_recovered(spell, today) { 1 } else { 0 }
+    }
+  }
 
-  claim result
-    == if spell.stage > 0 and @has_recovered(spell, today) { spell.stage - 1 } else { spell.stage }
-
-  is_ready = spell.stage > 0 and @recovery_days(spell, today) == @periods.recovery_days
-  if is_ready { spell.stage - 1 } else { spell.stage }
+  if spell.stage > 0 and count >= @periods.recovery_days { spell.stage - 1 } else { spell.stage }
 }
 
 // Moves the storage stage on by one day.
-fn Advisor.next_stage(self, spell: Spell, today: Day) -> Stage {
-  require spell.since <= today
+fn Advisor.next_stage(self, spell: Spell, count: Int, today: Day) -> Stage {
+  proved require count == @count_on(spell, today)
 
   // It eases by one stage, as soon as it has recovered and no sooner.
   claim result >= spell.stage - 1
@@ -90,7 +155,7 @@ fn Advisor.next_stage(self, spell: Spell, today: Day) -> Stage {
     }
   }
 
-  var stage = @eased_stage(spell, today)
+  var stage = @eased_stage(spell, count)
   for gauge in @gauges {
     stage = max(stage, gauge.triggered_stage(today, @periods.trigger_days))
   }
@@ -106,7 +171,7 @@ pub spec fn Advisor.spell_on(self, today: Int) -> Spell {
 
   day = Day.of(today) else return always_normal
   before = @spell_on(today - 1)
-  stage = @next_stage(before, day)
+  stage = @next_stage(before, @count_on(before, day), day)
   if stage == before.stage { before } else { Spell { stage, since: day } }
 }
 
@@ -132,18 +197,23 @@ pub fn Advisor.storage_spells(self, today: Day) -> List<Spell> {
     if @is_triggered(stage, today) { result[result.size - 1].stage >= stage }
   }
 
-  var spells: List<Spell> = [always_normal]
+  var spells: List<Spell> = [always_normal], count = 0
   first_day = @first_day(today)
   proof normal_until_read(self, first_day - 1)
   for day in first_day..today + 1 {
     invariant spells[spells.size - 1] == @spell_on(day - 1)
+    invariant count == @count_on(@spell_on(day - 1), day - 1)
     invariant every past in spells[spells.size - 1].since..day {
       spells[spells.size - 1] == @spell_on(past)
     }
 
     current = spells[spells.size - 1]
-    stage = @next_stage(current, day)
-    if stage != current.stage { spells.push(Spell { stage, since: day }) }
+    count = @next_count(current, count, day)
+    stage = @next_stage(current, count, day)
+    if stage != current.stage {
+      spells.push(Spell { stage, since: day })
+      count = 0
+    }
   }
 
   spells
@@ -170,11 +240,11 @@ pub fn Advisor.recommend(self, storage: Spell, declared: Spell, today: Day) -> S
     == (storage.stage < declared.stage and @has_recovered(declared, today))
   claim result >= declared.stage - 1
 
-  max(storage.stage, @eased_stage(declared, today))
+  max(storage.stage, @eased_stage(declared, @recovery_days(declared, today)))
 }
 
 // Whatever storage and the council have done so far, one more day of readings lowers the
-// recommendation by a single stage at most, and only after a full period with no dip and no gap.
+// recommendation by a single stage at most, and only after a full period of counted days.
 pub proof fn rain_alone_lifts_nothing(
   advisor: Advisor,
   storage: Spell,
@@ -185,7 +255,8 @@ pub proof fn rain_alone_lifts_nothing(
   require today == yesterday + 1 and storage.since <= yesterday and declared.since <= yesterday
 
   spec before = advisor.recommend(storage, declared, yesterday)
-  spec next = Spell { stage: advisor.next_stage(storage, today), since: today }
+  spec count = advisor.count_on(storage, today)
+  spec next = Spell { stage: advisor.next_stage(storage, count, today), since: today }
   spec after = advisor.recommend(next, declared, today)
   claim after >= before - 1
   claim if after < before {

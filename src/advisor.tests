@@ -1,16 +1,17 @@
 import ./samples { gauge_of }
+import ./stages { Allowance }
 
-fn advisor_of(sources: [Str]) -> Advisor {
+fn advisor_of(sources: [Str], allowance: Allowance) -> Advisor {
   Advisor {
-    gauges: sources.map(days => Frozen.of(gauge_of(days))),
+    gauges: sources.map(days => Frozen.of(gauge_of(days, allowance))),
     periods: Periods { trigger_days: 2, recovery_days: 3, notice_days: 0 },
   }
 }
 
 // Returns each day's recommended stage as a digit. The council's one declaration is on
 // `declared.since`.
-fn advice_under(sources: [Str], declared: Spell) -> Text {
-  advisor = advisor_of(sources)
+fn advice_under(sources: [Str], declared: Spell, allowance: Allowance = 0) -> Text {
+  advisor = advisor_of(sources, allowance)
   var digits = ""
   for day in 0..sources[0].size {
     storage = advisor.storage_spells(day).last() else panic("there's always a spell")
@@ -21,7 +22,9 @@ fn advice_under(sources: [Str], declared: Spell) -> Text {
   digits
 }
 
-fn advice(sources: [Str]) -> Text { advice_under(sources, always_normal) }
+fn advice(sources: [Str], allowance: Allowance = 0) -> Text {
+  advice_under(sources, always_normal, allowance)
+}
 
 test "tightening waits only for the trigger period, and may skip stages" {
   expect advice(["0303033"]) == "0000003"
@@ -64,4 +67,31 @@ test "a stage that the council chose by itself needs its own recovery period" {
 
 test "advice to ease the declared stage is withdrawn by a dip or a gap" {
   expect advice_under([each("000001000", "00000-000")], Spell { stage: 1, since: 0 }) == "111001110"
+}
+
+test "an excused day keeps the count, and doesn't add to it" {
+  expect advice(["1100--0"], allowance: 2) == "0111110"
+  expect advice(["1100000", "0000--0"], allowance: 2) == "0111110"
+}
+
+test "a gap that outgrows its allowance restarts recovery" {
+  expect advice(["1100---000"], allowance: 2) == "0111111110"
+}
+
+test "a dip at one source restarts recovery while another is excused" {
+  expect advice(["1100-000", "00001000"], allowance: 2) == "01111110"
+}
+
+test "sources that are never read on the same day never recover" {
+  expect advice(["110-0-0-0-", "00-0-0-0-0"], allowance: 2) == "0111111111"
+}
+
+test "advice to ease outlasts an excused gap, but not a longer one" {
+  declared = Spell { stage: 1, since: 0 }
+  expect advice_under(["0000--0"], declared, allowance: 2) == "1110000"
+  expect advice_under(["0000---000"], declared, allowance: 2) == "1110001110"
+}
+
+test "a day may pause the declared stage's count, and restart the storage stage's" {
+  expect advice_under(["111-1"], Spell { stage: 2, since: 0 }, allowance: 2) == "22221"
 }

@@ -20,6 +20,9 @@ pub data Model {
   trigger_days: Int,
   recovery_days: Int,
   notice_days: Int,
+  allowances: [Int; 3],
+  // each source's days, from its latest reading on
+  since_read: [List<SourceDay>; 3] = [[], [], []],
   held: [[Int; 4]; 3] = [[0; 4]; 3],  // by source and stage
   clear: [[Int; 4]; 3] = [[0; 4]; 3],
   storage: Int = 0,
@@ -35,6 +38,8 @@ pub fn Model.live_through(edit self, city: ModelDay) {
   var triggered = 0
   for source in @serving {
     SourceDay { storage: reading, thresholds } = city.sources[source]
+    if reading is not none { @since_read[source].clear() }
+    @since_read[source].push(city.sources[source])
     for stage in 1..=3 {
       if reading is some(storage) and storage >= thresholds[stage - 1] {
         @held[source][stage] = 0
@@ -48,7 +53,7 @@ pub fn Model.live_through(edit self, city: ModelDay) {
     }
   }
 
-  @storage_recovery = if @is_all_clear(@storage) { @storage_recovery + 1 } else { 0 }
+  @storage_recovery = @recovery_after(@storage_recovery, @storage)
   if triggered > @storage {
     @storage = triggered
     @storage_recovery = 0
@@ -57,7 +62,7 @@ pub fn Model.live_through(edit self, city: ModelDay) {
     @storage_recovery = 0
   }
 
-  @declared_recovery = if @is_all_clear(@declared) { @declared_recovery + 1 } else { 0 }
+  @declared_recovery = @recovery_after(@declared_recovery, @declared)
   if day.declaration is some(stage) and stage != @declared {
     @declared = stage
     @declared_recovery = 0
@@ -78,8 +83,27 @@ pub fn Model.live_through(edit self, city: ModelDay) {
   if day.permit is some(permit) { @permits.push(permit) }
 }
 
-fn Model.is_all_clear(self, stage: Int) -> Bool {
-  stage > 0 and @serving.all(source => @clear[source][stage..].all(days => days > 0))
+fn Model.recovery_after(self, before: Int, stage: Int) -> Int {
+  if stage == 0 { return 0 }
+  if @serving.all(source => @is_clear(source, stage)) { return before + 1 }
+  if @is_paused(stage) { before } else { 0 }
+}
+
+fn Model.is_clear(self, source: Int, stage: Int) -> Bool {
+  [today] = @since_read[source] else return false
+  today.storage is some(storage) and today.thresholds[stage - 1..].all(each => storage >= each)
+}
+
+pub fn Model.is_excused(self, source: Int, stage: Int) -> Bool {
+  days = @since_read[source]
+  storage = days[0].storage else return false
+  1 <= days.size - 1 <= @allowances[source]
+    and days.all(day => storage >= day.thresholds[stage - 1])
+}
+
+pub fn Model.is_paused(self, stage: Int) -> Bool {
+  @serving.all(source => @is_clear(source, stage) or @is_excused(source, stage))
+    and @serving.any(source => @is_excused(source, stage))
 }
 
 pub fn Model.recommended(self) -> Int {

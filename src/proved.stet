@@ -88,7 +88,7 @@ pub proof fn when_the_recommendation_falls(zone: Zone, yesterday: time.Date, dat
       and not holds_up(zone, zone.council.spell_on(today), before.recommended, today))
 
   // Unless the council lowers its stage that day, a fall is of one stage, and comes after a full
-  // recovery period with no dip and no missing reading.
+  // recovery period of counted days, with only paused days between them.
   claim if after.recommended < before.recommended and after.declared >= before.declared {
     after.recommended == before.recommended - 1
       and zone.advisor.stayed_clear(before.recommended, today, zone.advisor.periods.recovery_days)
@@ -138,6 +138,12 @@ spec fn agree_through(a: Zone, b: Zone, today: Int) -> Bool {
       }
     }
 
+  same_plan = a.advisor.periods == b.advisor.periods and every i, gauge in a.advisor.gauges {
+    b.advisor.gauges.get(i) is some(other)
+      and gauge.seasons == other.seasons
+      and gauge.allowance == other.allowance
+  }
+
   same_declarations = every day: Day {
     if day <= today {
       a.council.declarations.get(day) == b.council.declarations.get(day)
@@ -154,11 +160,7 @@ spec fn agree_through(a: Zone, b: Zone, today: Int) -> Bool {
     if exemption.from <= today { a.exemptions.has(exemption) == b.exemptions.has(exemption) }
   }
 
-  a.advisor.periods == b.advisor.periods
-    and same_readings
-    and same_declarations
-    and same_notices
-    and same_exemptions
+  same_plan and same_readings and same_declarations and same_notices and same_exemptions
 }
 
 // Nothing dated later changes a day's stages, or whether a use is banned on it.

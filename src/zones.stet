@@ -127,9 +127,10 @@ pub fn Zone.history(self, date: time.Date) -> List<Change> {
     council.spell_lasts(@council, calendar_start - 1, day)
   }
 
-  var changes = List<Change>(), declared = always_normal, status = all_normal
+  var changes = List<Change>(), declared = always_normal, status = all_normal, count = 0
   for day in first_day..today + 1 {
     invariant declared == @council.spell_on(day - 1) and @has_status(status, day - 1)
+    invariant count == @advisor.count_on(declared, day - 1)
     invariant status == (changes.last()?.status else all_normal)
     invariant every change in changes { change.date.day_number() < day }
     invariant every past in calendar_start..day { @has_status(status_in(changes, past), past) }
@@ -148,7 +149,8 @@ pub fn Zone.history(self, date: time.Date) -> List<Change> {
     storage = spells[spells.partition_point(spell => spell.since <= day) - 1]
     prove storage == @advisor.spell_on(day)
     status.storage = storage.stage
-    status.recommended = @advisor.recommend(storage, declared, day)
+    count = @advisor.next_count(declared, count, day)
+    status.recommended = max(storage.stage, @advisor.eased_stage(declared, count))
     prove @has_status(status, day)
     prove time.Date.from_day_number(day).day_number() == day
     if status != yesterday {

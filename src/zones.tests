@@ -7,7 +7,16 @@ import ./plan { Plan }
 import ./seasons { Amount }
 
 type Period = Int where 1 <= it <= 5
-data Drought { seed: u32, trigger_days: Period, recovery_days: Period, notice_days: Period }
+type GapDays = Int where 0 <= it <= 4
+
+data Drought {
+  seed: u32,
+  trigger_days: Period,
+  recovery_days: Period,
+  notice_days: Period,
+  gap_days: [GapDays; 3]? = none,
+  has_outages: Bool = false,  // whether sources often go unread for several days
+}
 
 const source_names: [Str; 3] = ["lake", "river", "well"]
 const zone_names: [Str; 3] = ["town", "port", "hills"]
@@ -37,6 +46,7 @@ fn Drought.model(self, zone: Int) -> Model {
     trigger_days: @trigger_days,
     recovery_days: @recovery_days,
     notice_days: @notice_days - 1,
+    allowances: if @gap_days is some(days) { [days[0], days[1], days[2]] } else { [0; 3] },
   }
 }
 
@@ -47,8 +57,11 @@ fn Drought.plan(self) -> Plan {
     + ` {"from": "12-20", "below": {"watch": 5, "warning": 5, "emergency": 1}}]`
   stages = `[{"name": "watch", "bans": ["lawns"]}, {"name": "warning", "bans": ["pools"]},`
     + ` {"name": "emergency", "bans": ["lawns", "gardens"]}]`
+  gap_days = @gap_days.map(
+    days => "\"gap_days\": \{\"well\": {days[2]}, \"lake\": {days[0]}, \"river\": {days[1]}},"
+  )
   Plan.from_json("""
-    \{"trigger_days": {@trigger_days}, "recovery_days": {@recovery_days},
+    \{{gap_days else ""} "trigger_days": {@trigger_days}, "recovery_days": {@recovery_days},
      "notice_days": {@notice_days - 1}, "uses": ["pools", "taps", "gardens", "lawns"],
      "stages": {stages}, "sources": \{"lake": {year}, "river": {year}, "well": {well}},
      "zones": \{"town": ["lake", "river"], "port": ["river"], "hills": ["well", "lake"]}}
@@ -58,11 +71,14 @@ fn Drought.plan(self) -> Plan {
 // Storage keeps its level for days on end, or no recovery period would ever finish.
 fn Drought.days(self) -> List<ModelDay> {
   var rng = random.new(@seed), days = List<ModelDay>(), levels = [9; 3], stages = [0; 3]
+  var repaired_on = [0; 3]
   for day in 0..60 {
     var sources = List<SourceDay>(), zones = List<ZoneDay>()
     for source in 0..levels.size {
       if rng.below(7) == 0 { levels[source] = rng.below(12) }
-      storage: Int? = if rng.below(25) == 0 { none } else { levels[source] }
+      if @has_outages and rng.below(7) == 0 { repaired_on[source] = day + 1 + rng.below(4) }
+      is_missed = day < repaired_on[source] or rng.below(25) == 0
+      storage: Int? = if is_missed { none } else { levels[source] }
       sources.push(SourceDay { storage, thresholds: thresholds_of(source, day) })
     }
 
