@@ -129,17 +129,30 @@ fn Gauge.stage_on(self, day: Day, storage: Storage) -> Stage {
   @seasons.on(time.Date.from_day_number(day)).stage_at(storage)
 }
 
-// Returns how many days in a row, ending today, the trigger has been clear.
-pub fn Gauge.clear_days(self, stage: Stage, today: Day, at_most: Int = Int.max_value()) -> Int {
-  require at_most >= 0
+// On how many days the trigger has been clear since it last held, or was unread and not excused.
+pub spec fn Gauge.days_clear(self, stage: Int, today: Int) -> Int {
+  decreases today - calendar_start + 1
 
-  claim 0 <= result <= at_most
-  claim every day in today - result + 1..=today { @is_clear(stage, day) }
-  claim result == at_most or not @is_clear(stage, today - result)
+  claim result >= 0
+
+  if today < calendar_start { return 0 }
+  if @is_clear(stage, today) { return @days_clear(stage, today - 1) + 1 }
+  if @is_excused(stage, today) { @days_clear(stage, today - 1) } else { 0 }
+}
+
+// Returns how many clear readings there have been, with only excused days between them and since.
+pub fn Gauge.clear_days(self, stage: Stage, today: Day) -> Int {
+  claim result == @days_clear(stage, today)
 
   var days = 0
-  while days < at_most and @readings.get(today - days) is some(reading) and reading.stage < stage {
-    days += 1
+  for day in reverse calendar_start..today + 1 {
+    invariant days + @days_clear(stage, day - 1) == @days_clear(stage, today)
+
+    if @readings.get(day) is some(reading) and reading.stage < stage {
+      days += 1
+    } else if @due_day(stage, day) is none {
+      break
+    }
   }
 
   days

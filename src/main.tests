@@ -243,3 +243,95 @@ test "--holder has to be a name that an exemption could have" with scenarios {
     expect result.stderr.contains("--holder") and result.stderr.contains("must be a single word")
   })
 }
+
+const gap_plan = """
+  \{"trigger_days": 1, "recovery_days": 3, "notice_days": 1, "gap_days": \{"lake": 2, "well": 3},
+   "uses": ["lawns", "pools"],
+   "stages": [\{"name": "watch", "bans": ["lawns"]}, \{"name": "warning", "bans": ["pools"]}],
+   "sources": \{
+     "lake": [\{"from": "01-01", "below": \{"watch": 60, "warning": 40}},
+              \{"from": "07-01", "below": \{"watch": 70, "warning": 50}}],
+     "well": [\{"from": "01-01", "below": \{"watch": 30, "warning": 20}}]},
+   "zones": \{"town": ["lake", "well"], "farms": ["well"]}}
+  """
+
+// Each source has a word for each day, from that day of June on. A dash is a missing reading.
+fn readings_from(june: time.Day, lake: Str, well: Str) -> Text {
+  first_day = time.Date { year: 2027, month: 6, day: june }.day_number()
+  var lines = ""
+  for (source, words) in [("lake", lake), ("well", well)] {
+    for index, storage in words.words().list() {
+      date = time.Date.from_day_number(first_day + index)
+      if storage != "-" { lines.add("{date} reading {source} {storage}\n") }
+    }
+  }
+
+  lines
+}
+
+fn patchy_lake() -> Text {
+  readings_from(2, "35 45 45 - - - - 45 - - -", "50 50 50 - - 50 50 50 50 50 50")
+}
+
+fn with_allowances(lines: Str, scene: fn()) {
+  files: [(Str, [u8])] = [("plan", gap_plan.bytes), ("events", lines.bytes)]
+  scenarios.run(main, autostart: false, files: files, scene)
+}
+
+fn printed(command: Str) -> Text {
+  result = run_command(command)
+  expect result.exit_code == 0 and result.stderr == ""
+  result.stdout
+}
+
+test "history eases across short gaps" with scenarios {
+  lines = readings_from(2, "35 65 65 - - 65 65 65 65 65", "50 50 50 - - 50 50 - 50 50")
+  with_allowances(lines, () => {
+    expect printed("history plan events --through 2027-06-12 --zone town") == """
+      Zone town through 2027-06-12
+        date        storage  recommended  declared  enforceable
+        2027-06-02  warning  warning      normal    normal
+        2027-06-07  watch    watch        normal    normal
+        2027-06-11  normal   normal       normal    normal
+
+      """
+  })
+}
+
+test "status restarts the counts once a gap outgrows its allowance" with scenarios {
+  with_allowances(patchy_lake(), () => {
+    expect printed("status plan events --on 2027-06-06 --zone town")
+      .contains("warning below 40  clear 2 days, paused\n")
+    expect printed("status plan events --on 2027-06-07 --zone town") == """
+      Zone town on 2027-06-07
+        recommended  warning
+        declared     normal
+        enforceable  normal
+
+      Uses
+        lawns  allowed
+        pools  allowed
+
+      Triggers
+        lake not read since 2027-06-04, at 45  watch below 60    held 3 days
+                                               warning below 40  unknown
+        well at 50                             watch below 30    clear 4 days
+                                               warning below 20  clear 4 days
+
+      Easing from warning to watch
+        recovery  0 of 3 days
+        earliest  2027-06-10
+        needs     lake read daily at 40 or more from 2027-06-08
+                  well read daily at 20 or more from 2027-06-08
+
+      """
+  })
+}
+
+test "an allowance for an unknown source is a mistake in the plan" with scenarios {
+  with_allowances(readings_from(2, "35", "50"), () => {
+    write_file("plan", gap_plan.replace(`{"lake": 2, "well": 3}`, `{"laek": 2}`))
+    expect run_command("history plan events --through 2027-06-12")
+      == refused(1, "plan: gap_days: laek isn't one of the sources")
+  })
+}

@@ -46,7 +46,7 @@ pub fn Model.live_through(edit self, city: ModelDay) {
         @clear[source][stage] += 1
       } else {
         if reading is not none { @held[source][stage] += 1 }
-        @clear[source][stage] = 0
+        if not @is_excused(source, stage) { @clear[source][stage] = 0 }
       }
 
       if @held[source][stage] >= @trigger_days { triggered = max(triggered, stage) }

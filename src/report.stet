@@ -80,7 +80,12 @@ fn trigger_rows(plan: Plan, source: SourceStatus, today: time.Date) -> List<List
 
 fn trigger_text(trigger: Trigger) -> Text {
   if trigger.held_days > 0 { return "held {days(trigger.held_days)}" }
-  if trigger.clear_days > 0 { "clear {days(trigger.clear_days)}" } else { "unknown" }
+  if trigger.clear_days == 0 { return "unknown" }
+  "clear {days(trigger.clear_days)}{paused_if(trigger.is_excused)}"
+}
+
+fn paused_if(is_paused: Bool) -> Str {
+  if is_paused { ", paused" } else { "" }
 }
 
 fn easing_section(plan: Plan, step: Easing, today: time.Date) -> Text {

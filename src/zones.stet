@@ -33,7 +33,13 @@ pub data SourceStatus {
   triggers: List<Trigger>,        // one for each stage after normal
 }
 
-pub data Trigger { stage: Stage, threshold: Storage, held_days: Int, clear_days: Int }
+pub data Trigger {
+  stage: Stage,
+  threshold: Storage,
+  held_days: Int,
+  clear_days: Int,
+  is_excused: Bool = false,  // the source is unread, but `clear_days` is only paused
+}
 
 // The storage stage, or the declared one if that's stricter, less one while it stands recovered.
 pub spec fn Zone.recommended_on(self, today: Int) -> Int {
@@ -228,9 +234,8 @@ pub spec fn are_triggers_of(triggers: [Trigger], gauge: Gauge, date: time.Date) 
     trigger.stage == i + 1
       and trigger.threshold == thresholds[i]
       and trigger.held_days == gauge.days_held(i + 1, today)
-      and trigger.clear_days >= 0
-      and not gauge.is_clear(i + 1, today - trigger.clear_days)
-      and every day in today - trigger.clear_days + 1..=today { gauge.is_clear(i + 1, day) }
+      and trigger.clear_days == gauge.days_clear(i + 1, today)
+      and trigger.is_excused == gauge.is_excused(i + 1, today)
   }
 }
 
@@ -254,6 +259,7 @@ fn source_status(gauge: Gauge, date: time.Date) -> SourceStatus {
       threshold,
       held_days: gauge.held_days(stage, today),
       clear_days: gauge.clear_days(stage, today),
+      is_excused: gauge.due_day(stage, today) is not none,
     })
   }
 

@@ -182,6 +182,7 @@ fn expect_triggers(found: [SourceStatus], expected: Model, day: ModelDay) {
       threshold: Amount(day.sources[source].thresholds[stage - 1]),
       held_days: expected.held[source][stage],
       clear_days: expected.clear[source][stage],
+      is_excused: expected.is_excused(source, stage),
     })
   }
 }
