@@ -3,6 +3,7 @@ pub module
 
 import time
 import ./advisor { Advisor }
+import ./gauge { Gauge }
 import ./seasons { Season, Seasons, Storage }
 import ./stages { Day, Spell, Stage, calendar_end }
 
@@ -12,7 +13,13 @@ pub data Easing {
   days_done: Int,
   days_left: Int,
   needs: List<Need>,  // what has to be read on each of the days that are left
+  due: List<Due>,     // each unread source, if today is paused for `from`
 }
+
+pub fn Easing.is_paused(self) -> Bool { not @due.is_empty() }
+
+// The first day on which the source wouldn't be excused, if still unread, is so many days away.
+pub data Due { source: Text, in_days: Int }
 
 // A source has to be read at or above `minimum`, from the date until that of its next Need.
 pub data Need { source: Text, from: time.Date, minimum: Storage }
@@ -29,6 +36,8 @@ pub fn next_step(advisor: Advisor, storage: Spell, declared: Spell, today: Day) 
       and advisor.stayed_clear(easing.from, today, easing.days_done)
   }
 
+  claim if result is some(easing) { shows_pause(easing, advisor, today) }
+
   // If the two are at the same stage, both have to recover, and the later one will take longer.
   spell = if (storage.stage, storage.since) > (declared.stage, declared.since) {
     storage
@@ -43,7 +52,31 @@ pub fn next_step(advisor: Advisor, storage: Spell, declared: Spell, today: Day) 
   needs = advisor.gauges.flat_map(
     gauge => needs_of(gauge.source, gauge.seasons, spell.stage, today, days_left)
   )
-  Easing { from: spell.stage, days_done, days_left, needs }
+  is_paused = advisor.effect(spell.stage, today) is :pauses
+  due: List<Due> = if is_paused {
+    advisor.gauges.filter_map(gauge => due_of(gauge, spell.stage, today))
+  } else {
+    []
+  }
+
+  Easing { from: spell.stage, days_done, days_left, needs, due }
+}
+
+// Whether the step is paused just when the day is, and then lists each excused source in order.
+pub spec fn shows_pause(step: Easing, advisor: Advisor, today: Day) -> Bool {
+  step.is_paused() == advisor.is_paused(step.from, today)
+    and if step.is_paused() {
+      step.due == advisor.gauges.filter_map(gauge => due_of(gauge, step.from, today))
+    }
+}
+
+fn due_of(gauge: Gauge, stage: Stage, today: Day) -> Due? {
+  claim (result is not none) == gauge.is_excused(stage, today)
+  claim if result is some(due) {
+    due.source == gauge.source and gauge.is_due(today + due.in_days, stage, today)
+  }
+
+  Due { source: gauge.source, in_days: (try gauge.due_day(stage, today)) - today }
 }
 
 // The storage that a reader of one source's needs takes a day to call for.

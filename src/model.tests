@@ -110,6 +110,16 @@ pub fn Model.recommended(self) -> Int {
   max(@storage, if @declared_recovery >= @recovery_days { @declared - 1 } else { @declared })
 }
 
+// The stage that the next step of easing is from.
+pub fn Model.leaving(self) -> Int { max(@storage, @declared) }
+
+pub fn Model.days_done(self) -> Int {
+  var days = @recovery_days
+  if @storage == @leaving() { days = min(days, @storage_recovery) }
+  if @declared == @leaving() { days = min(days, @declared_recovery) }
+  days
+}
+
 pub fn Model.is_enforceable(self, stage: Int) -> Bool {
   @notice_age[stage] is some(age) and age >= @notice_days
 }

@@ -89,8 +89,9 @@ fn paused_if(is_paused: Bool) -> Str {
 }
 
 fn easing_section(plan: Plan, step: Easing, today: time.Date) -> Text {
+  period = days(step.days_done + step.days_left)
   var rows: List<List<Text>> = [
-    ["recovery", "{step.days_done} of {days(step.days_done + step.days_left)}"],
+    ["recovery", "{step.days_done} of {period}{paused_if(step.is_paused())}"],
   ]
   if step.days_left == 0 {
     rows.push(["needs", "only the council's declaration"])
@@ -104,6 +105,11 @@ fn easing_section(plan: Plan, step: Easing, today: time.Date) -> Text {
       label,
       "{need.source} read daily at {amount(need.minimum)} or more from {need.from}",
     ])
+  }
+
+  for index, due in step.due {
+    label = if index == 0 { "due" } else { "" }
+    rows.push([label, "{due.source} by {date_after(today, due.in_days)}"])
   }
 
   section("Easing from {plan.stages[step.from]} to {plan.stages[step.from - 1]}", rows)

@@ -222,6 +222,8 @@ pub fn Zone.easing(self, date: time.Date) -> Easing? {
     }
   }
 
+  claim if result is some(step) { easing.shows_pause(step, @advisor, day) }
+
   today = date.day_number()
   easing.next_step(@advisor, @storage_spell(today), @council.declared(today), today)
 }

@@ -1,6 +1,7 @@
 // Compares the library with the model over generated droughts.
 import random
 import ./drought
+import ./easing { Due }
 import ./events { Event }
 import ./model { Model, ModelDay, Permit, SourceDay, ZoneDay, stage_names }
 import ./plan { Plan }
@@ -187,6 +188,41 @@ fn expect_triggers(found: [SourceStatus], expected: Model, day: ModelDay) {
   }
 }
 
+// Leaves every source unread from tomorrow, and counts the days until this one isn't excused.
+fn days_until_due(take future: Model, source: Int, today: Int) -> Int {
+  stage = future.leaving()
+  var day = today
+  while future.is_excused(source, stage) {
+    day += 1
+    future.live_through(quiet_day([0, 1, 2].map(each => SourceDay {
+      storage: none,
+      thresholds: thresholds_of(each, day),
+    })))
+  }
+
+  day - today
+}
+
+// A day on which the council does nothing.
+fn quiet_day(take sources: List<SourceDay>) -> ModelDay {
+  zones = List.filled(zone_names.size, ZoneDay { declaration: none, notice: none, permit: none })
+  ModelDay { sources, zones }
+}
+
+fn expect_easing(found: Easing?, expected: Model, today: Int) {
+  expect (found?.from else 0) == expected.leaving()
+  step = found else return
+  expect step.days_done == expected.days_done()
+  expect step.is_paused() == expected.is_paused(step.from)
+  if step.is_paused() {
+    unread = expected.serving.filter(source => expected.is_excused(source, step.from))
+    expect step.due == unread.map(source => Due {
+      source: source_names[source],
+      in_days: days_until_due(expected, source, today),
+    })
+  }
+}
+
 // The model never sees a later day or a corrected event, so this also shows that those change no
 // answer.
 test "every day's answers, and the history, agree with the model" (sample: Drought) {
@@ -203,6 +239,7 @@ test "every day's answers, and the history, agree with the model" (sample: Droug
       status = expected_status(expected)
       expect zone.status(date) == status
       expect_triggers(zone.sources(date), expected, day)
+      expect_easing(zone.easing(date), expected, index)
       for position, ban in bans {
         for holder in holders {
           expect zone.rule_on(city.uses[position], holder, date)
@@ -230,7 +267,6 @@ fn Drought.model_after_dip(
   var expected = @model(zone)
   for day in @days()[..count] { expected.live_through(day) }
 
-  zones = List.filled(zone_names.size, ZoneDay { declaration: none, notice: none, permit: none })
   for day in count..count + step.days_left {
     sources = List.filled_by(source_names.size, source => {
       thresholds = thresholds_of(source, day)
@@ -238,7 +274,7 @@ fn Drought.model_after_dip(
       SourceDay { storage: thresholds[step.from - 1] - dip, thresholds }
     })
 
-    expected.live_through(ModelDay { sources, zones })
+    expected.live_through(quiet_day(sources))
   }
 
   expected
