@@ -38,13 +38,7 @@ pub fn next_step(advisor: Advisor, storage: Spell, declared: Spell, today: Day) 
 
   claim if result is some(easing) { shows_pause(easing, advisor, today) }
 
-  // If the two are at the same stage, both have to recover, and the later one will take longer.
-  spell = if (storage.stage, storage.since) > (declared.stage, declared.since) {
-    storage
-  } else {
-    declared
-  }
-
+  spell = spell_to_leave(storage, declared)
   if spell.stage == 0 { return none }
 
   days_done = advisor.recovery_days(spell, today)
@@ -60,6 +54,11 @@ pub fn next_step(advisor: Advisor, storage: Spell, declared: Spell, today: Day) 
   }
 
   Easing { from: spell.stage, days_done, days_left, needs, due }
+}
+
+// If the two are at the same stage, both have to recover, and the later one will take longer.
+pub fn spell_to_leave(storage: Spell, declared: Spell) -> Spell {
+  if (storage.stage, storage.since) > (declared.stage, declared.since) { storage } else { declared }
 }
 
 // Whether the step is paused just when the day is, and then lists each excused source in order.

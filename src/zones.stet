@@ -8,6 +8,7 @@ import ./advisor { Advisor }
 import ./council { Council }
 import ./easing { Easing }
 import ./gauge { Gauge }
+import ./outages { Outage }
 import ./plan { Use }
 import ./rulings { Exemption, Question, Ruling }
 import ./seasons { Storage }
@@ -39,6 +40,15 @@ pub data Trigger {
   held_days: Int,
   clear_days: Int,
   is_excused: Bool = false,  // the source is unread, but `clear_days` is only paused
+}
+
+// A run of a source's unread days that's longer than its allowance.
+pub data Gap {
+  source: Text,
+  from: time.Date,
+  through: time.Date,
+  days: Int,
+  lost: Int,  // the recovery days that were done on the day before it outgrew the allowance
 }
 
 // The storage stage, or the declared one if that's stricter, less one while it stands recovered.
@@ -152,7 +162,7 @@ pub fn Zone.history(self, date: time.Date) -> List<Change> {
 
     prove declared == @council.spell_on(day)
     prove @enforces_up_to(status.enforceable, day)
-    storage = spells[spells.partition_point(spell => spell.since <= day) - 1]
+    storage = spell_in(spells, day)
     prove storage == @advisor.spell_on(day)
     status.storage = storage.stage
     count = @advisor.next_count(declared, count, day)
@@ -268,6 +278,39 @@ fn source_status(gauge: Gauge, date: time.Date) -> SourceStatus {
   latest =
     gauge.latest(today).map(((day, reading)) => (time.Date.from_day_number(day), reading.storage))
   SourceStatus { source: gauge.source, latest, triggers }
+}
+
+// Returns the gaps from the zone's first reading through the date, by first day and then in the
+// zone's order of sources. Returns none if the zone has no reading by then.
+pub fn Zone.gaps(self, date: time.Date) -> List<Gap>? {
+  today = date.day_number()
+  first_day = @advisor.first_day(today)
+  if not @advisor.gauges.any(gauge => gauge.readings.has(first_day)) { return none }
+
+  spells = @advisor.storage_spells(today)
+  outages.find_long(@advisor.gauges, first_day, today).map(outage => @gap_of(outage, spells))
+}
+
+fn Zone.gap_of(self, outage: Outage, spells: [Spell]) -> Gap {
+  gauge = @advisor.gauges[outage.source]
+  last_allowed = Day.of(outage.from + gauge.allowance - 1)
+  Gap {
+    source: gauge.source,
+    from: time.Date.from_day_number(outage.from),
+    through: time.Date.from_day_number(outage.through),
+    days: outage.through - outage.from + 1,
+    lost: if last_allowed is some(day) { @days_done(spell_in(spells, day), day) } else { 0 },
+  }
+}
+
+// This is the count that `easing` gives, without its replay of the storage stage.
+fn Zone.days_done(self, storage: Spell, today: Day) -> Int {
+  spell = easing.spell_to_leave(storage, @council.declared(today))
+  if spell.stage == 0 { 0 } else { @advisor.recovery_days(spell, today) }
+}
+
+fn spell_in(spells: [Spell], day: Day) -> Spell {
+  spells[spells.partition_point(spell => spell.since <= day) - 1]
 }
 
 fn Zone.storage_spell(self, today: Day) -> Spell {

@@ -283,6 +283,46 @@ fn Drought.model_after_dip(
 type DayCount = Int where 1 <= it <= 60
 type ZoneNumber = Int where 0 <= it <= 2
 
+fn Drought.expected_gaps(self, zone: Int, days: [ModelDay]) -> List<Gap>? {
+  var expected = @model(zone), done_before: List<Int> = [0]
+  for day in days {
+    expected.live_through(day)
+    done_before.push(expected.days_done())
+  }
+
+  serving = zone_sources[zone]
+  first = try days.find_where(day => serving.any(source => day.sources[source].storage is not none))
+  var gaps = List<Gap>()
+  for source in serving {
+    allowance = expected.allowances[source]
+    var from = first
+    for end in first..=days.size {
+      if end < days.size and days[end].sources[source].storage is none { continue }
+      if end - from > allowance {
+        gaps.push(Gap {
+          source: source_names[source],
+          from: date_of(from),
+          through: date_of(end - 1),
+          days: end - from,
+          lost: done_before[from + allowance],
+        })
+      }
+
+      from = end + 1
+    }
+  }
+
+  gaps.sorted_by(gap => gap.from)
+}
+
+test "the gaps through each day agree with the model" (sample: Drought, number: ZoneNumber) {
+  days = sample.days()
+  zone = sample.zone(number, sample.events(days))
+  for count in 0..=days.size {
+    expect zone.gaps(date_of(count - 1)) == sample.expected_gaps(number, days[..count])
+  }
+}
+
 test "what easing is said to need is enough, and nothing less will do" (
   sample: Drought,
   count: DayCount,
