@@ -17,6 +17,8 @@ type Command =
   | status(plan: cli.File, events: EventFiles, StatusOptions)
   // list the days when a stage changed
   | history(plan: cli.File, events: EventFiles, HistoryOptions)
+  // list the gaps in readings that outgrew their allowance
+  | gaps(plan: cli.File, events: EventFiles, HistoryOptions)
 
 type EventFiles = List<cli.File> where it.size > 0
 type Holder = Text where is_word(it), "must be a single word"
@@ -124,6 +126,12 @@ fn run(command: Command) {
       date = options.through else local_date()
       print_pages(plan_file, event_files, options.zone, (plan, name, zone) => {
         report.history(plan, name, zone, date)
+      })
+    }
+    :gaps(plan_file, event_files, options) => {
+      date = options.through else local_date()
+      print_pages(plan_file, event_files, options.zone, (_, name, zone) => {
+        report.gaps(name, zone, date)
       })
     }
   }

@@ -40,6 +40,19 @@ pub fn history(plan: Plan, name: Str, zone: Zone, date: time.Date) -> Text {
   section(title, rows)
 }
 
+pub fn gaps(name: Str, zone: Zone, date: time.Date) -> Text {
+  title = "Gaps in zone {name} through {date}"
+  found = zone.gaps(date) else return section(title, [["no readings"]])
+  if found.is_empty() { return section(title, [["no long gaps"]]) }
+
+  var rows: List<List<Text>> = [["source", "from", "through", "days", "lost"]]
+  for gap in found {
+    rows.push([gap.source, "{gap.from}", "{gap.through}", "{gap.days}", "{gap.lost}"])
+  }
+
+  section(title, rows)
+}
+
 fn stage_rows(plan: Plan, status: Status) -> List<List<Text>> {
   var recommended = plan.stages[status.recommended]
   if status.storage != status.recommended {

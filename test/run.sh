@@ -38,7 +38,7 @@ TZ=Nowhere/Land "$PROGRAM" status plan.json events > out 2>&1 || code=$?
 expect_line 'drought: the time zone is unknown, so give the date as an option'
 
 # A report that can't be written mustn't look like a success. Here standard output is closed.
-for command in status history; do
+for command in status history gaps; do
   code=0
   "$PROGRAM" "$command" plan.json events 2> out >&- || code=$?
   [ "$code" = 3 ]
