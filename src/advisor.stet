@@ -89,7 +89,11 @@ pub fn Advisor.next_count(self, spell: Spell, count: Int, today: Day) -> Int {
 
   claim result == @count_on(spell, today)
 
-  if today <= spell.since { return 0 }
+  if spell.stage == 0 or today <= spell.since { return 0 }
+
+  // Looking for an excuse takes time, and is only worth it if there's a count to keep.
+  if count == 0 and not @gauges.all(gauge => gauge.readings.has(today)) { return 0 }
+
   match @effect(spell.stage, today) {
     :counts => count + 1
     :pauses => count

@@ -37,3 +37,25 @@ awk 'BEGIN {
 # Each zone's first step of easing is recommended 30 days after July, in every year.
 "$PROGRAM" history plan.json events --through 2026-12-31 > out
 [ "$(grep -c -- '-08-30  *watch  *watch  *warning  *warning$' out)" = 5000 ]
+
+# The same century with only the odd days of each month read. With no allowance, each even day is a
+# gap. Each run takes under a second, and would take far longer if every gap replayed the zone, or
+# every day looked back over its whole recovery period.
+awk '$2 != "reading" || substr($1, 9) % 2' events > patchy
+ulimit -t 20  # seconds of processor time for each process
+"$PROGRAM" gaps plan.json patchy --zone z0 --through 2026-12-31 > out
+[ "$(grep -c '^  s[017] ' out)" = $((100 * 179 * 3)) ]
+[ "$(grep -c -- '-08-02  1  *1$' out)" = 300 ]
+
+# With an allowance, the 30th odd day after July is September 27.
+sed 's/"zones"/"gap_days": {"s0": 31, "s1": 31, "s7": 31}, "zones"/' plan.json > allowed.json
+grep ' reading ' patchy > readings
+"$PROGRAM" history allowed.json readings --zone z0 --through 2026-12-31 > out
+[ "$(grep -c -- '-09-27  *watch  *watch ' out)" = 100 ]
+
+# One reading a month completes a recovery period of 1,199 days in the century's last month.
+sed 's/"recovery_days": 30/"recovery_days": 1199/' allowed.json > slow.json
+awk 'substr($1, 9) == "01" { print $1, $2, $3, 80 }' readings > monthly
+echo '1927-01-01 declare z0 warning' >> monthly
+"$PROGRAM" history slow.json monthly --zone z0 --through 2026-12-31 > out
+[ "$(awk 'END { print NR, $1, $3 }' out)" = '4 2026-12-01 watch' ]
