@@ -38,6 +38,7 @@ pub spec fn Advisor.count_on(self, spell: Spell, today: Int) -> Int {
   decreases today - spell.since
 
   claim 0 <= result <= max(today - spell.since, 0)
+  claim if spell.stage == 0 { result == 0 }
   claim every days in 0..=result { @stayed_clear(spell.stage, today, days) }
 
   if today <= spell.since { return 0 }
@@ -266,6 +267,16 @@ pub proof fn rain_alone_lifts_nothing(
   claim if after < before {
     advisor.stayed_clear(before, today, advisor.periods.recovery_days)
   }
+}
+
+pub proof fn later_spell_counts_less(advisor: Advisor, a: Spell, b: Spell, today: Int) {
+  decreases today - calendar_start
+
+  claim if a.stage == b.stage and a.since >= b.since {
+    advisor.count_on(a, today) <= advisor.count_on(b, today)
+  }
+
+  if today > calendar_start { later_spell_counts_less(advisor, a, b, today - 1) }
 }
 
 pub proof fn normal_until_read(advisor: Advisor, today: Int) {

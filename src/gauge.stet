@@ -62,7 +62,7 @@ pub spec fn Gauge.held_throughout(self, stage: Int, today: Int, days: Int) -> Bo
 pub spec fn Gauge.days_held(self, stage: Int, today: Int) -> Int {
   decreases today - calendar_start + 1
 
-  claim result >= 0
+  claim 0 <= result <= max(today - calendar_start + 1, 0)
   claim every day in today - result + 1..=today { not @is_clear(stage, day) }
 
   if today < calendar_start or @is_clear(stage, today) { return 0 }

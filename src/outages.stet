@@ -19,19 +19,30 @@ pub spec fn is_long(outage: Outage, gauges: [Frozen<Gauge>], first_day: Int, tod
     and every day in from..=through { not gauge.readings.has(day) }
 }
 
+pub spec fn Outage.is_before(self, from: Int, source: Int) -> Bool {
+  @from < from or @from == from and @source < source
+}
+
 // Returns them by first day, and then in the order of the gauges.
 pub fn find_long(gauges: [Frozen<Gauge>], first_day: Day, today: Day) -> List<Outage> {
   claim every outage: Outage {
     result.has(outage) == is_long(outage, gauges, first_day, today)
   }
 
-  claim every i in 1..result.size {
-    (result[i - 1].from, result[i - 1].source) < (result[i].from, result[i].source)
-  }
+  claim every i in 1..result.size { result[i - 1].is_before(result[i].from, result[i].source) }
 
   var outages = List<Outage>()
   for from in first_day..today + 1 {
+    invariant every outage: Outage {
+      outages.has(outage) == (outage.from < from and is_long(outage, gauges, first_day, today))
+    }
+
     for source, gauge in gauges {
+      invariant every outage: Outage {
+        outages.has(outage)
+          == (outage.is_before(from, source) and is_long(outage, gauges, first_day, today))
+      }
+
       may_start = from == first_day or gauge.readings.has(from - 1)
       if may_start and not gauge.readings.has(from) {
         through = last_unread(gauge, from, today)

@@ -125,6 +125,8 @@ pub proof fn a_recommendation_lasts(
   }
 
   spells_are_unbroken(zone, earlier.day_number(), yesterday.day_number())
+  spec declared = zone.council.spell_on(yesterday.day_number())
+  count_was_no_higher(zone, declared, earlier.day_number(), yesterday.day_number())
 }
 
 // Whether two zones differ only in what's dated after the day.
@@ -198,11 +200,36 @@ proof fn same_enforcement(a: Zone, b: Zone, today: Int) {
   }
 }
 
-proof fn same_recovery(a: Zone, b: Zone, today: Int) {
+proof fn same_excuses(a: Zone, b: Zone, today: Int) {
   require agree_through(a, b, today)
 
+  claim every i, gauge in a.advisor.gauges {
+    every stage: Stage {
+      gauge.is_excused(stage, today) == b.advisor.gauges[i].is_excused(stage, today)
+    }
+  }
+
+  prove every i, gauge in a.advisor.gauges {
+    gauge.last_read(today) == b.advisor.gauges[i].last_read(today)
+  }
+}
+
+proof fn same_recovery(a: Zone, b: Zone, today: Int) {
+  require agree_through(a, b, today)
+  decreases today - calendar_start
+
   claim every spell: Spell {
-    a.advisor.has_recovered(spell, today) == b.advisor.has_recovered(spell, today)
+    a.advisor.count_on(spell, today) == b.advisor.count_on(spell, today)
+  }
+
+  if today > calendar_start { same_recovery(a, b, today - 1) }
+  same_excuses(a, b, today)
+  prove every stage: Stage {
+    a.advisor.counts(stage, today) == b.advisor.counts(stage, today)
+  }
+
+  prove every stage: Stage {
+    a.advisor.is_paused(stage, today) == b.advisor.is_paused(stage, today)
   }
 }
 
@@ -244,4 +271,15 @@ proof fn spells_are_unbroken(zone: Zone, earlier: Day, today: Day) {
   claim if declared.since <= earlier { zone.council.spell_on(earlier) == declared }
 
   if earlier < today { spells_are_unbroken(zone, earlier, today - 1) }
+}
+
+// A count that's high enough can't have been restarted since the earlier day.
+proof fn count_was_no_higher(zone: Zone, spell: Spell, earlier: Day, today: Day) {
+  require earlier <= today
+  decreases today - earlier
+
+  spec count = zone.advisor.count_on(spell, today)
+  claim if count >= today - earlier { zone.advisor.count_on(spell, earlier) <= count }
+
+  if earlier < today { count_was_no_higher(zone, spell, earlier, today - 1) }
 }

@@ -235,6 +235,18 @@ pub fn Zone.easing(self, date: time.Date) -> Easing? {
   claim if result is some(step) { easing.shows_pause(step, @advisor, day) }
 
   today = date.day_number()
+  proof advisor.later_spell_counts_less(
+    @advisor,
+    @advisor.spell_on(day),
+    @council.spell_on(day),
+    day,
+  )
+  proof advisor.later_spell_counts_less(
+    @advisor,
+    @council.spell_on(day),
+    @advisor.spell_on(day),
+    day,
+  )
   easing.next_step(@advisor, @storage_spell(today), @council.declared(today), today)
 }
 
