@@ -1,5 +1,6 @@
 // Rules that compare several of the library's answers. They're proved, and never run.
 import time
+import ./advisor { Advisor }
 import ./council { Notice }
 import ./gauge { Gauge }
 import ./plan { Use }
@@ -127,6 +128,87 @@ pub proof fn a_recommendation_lasts(
   spells_are_unbroken(zone, earlier.day_number(), yesterday.day_number())
   spec declared = zone.council.spell_on(yesterday.day_number())
   count_was_no_higher(zone, declared, earlier.day_number(), yesterday.day_number())
+}
+
+// Excused or not, a missing reading adds to no count, and brings no stage down.
+pub proof fn a_missing_reading_eases_nothing(zone: Zone, yesterday: time.Date, date: time.Date) {
+  require date.day_number() == yesterday.day_number() + 1
+  require any gauge in zone.advisor.gauges { not gauge.readings.has(date.day_number()) }
+
+  spec today = date.day_number()
+  spec before = zone.status(yesterday)
+  spec after = zone.status(date)
+  claim every spell: Spell {
+    zone.advisor.count_on(spell, today) <= zone.advisor.count_on(spell, today - 1)
+  }
+
+  claim after.storage >= before.storage
+  claim after.recommended >= before.recommended or after.declared < before.declared
+}
+
+// While the council does nothing, a day that's paused for its stage keeps any advice to ease it.
+pub proof fn a_pause_keeps_advice(zone: Zone, yesterday: time.Date, date: time.Date) {
+  require date.day_number() == yesterday.day_number() + 1
+
+  spec before = zone.status(yesterday)
+  spec after = zone.status(date)
+  spec is_paused = zone.advisor.is_paused(before.declared, date.day_number())
+  claim if is_paused and after.declared == before.declared {
+    (after.recommended < after.declared) == (before.recommended < before.declared)
+  }
+}
+
+// Whether no source was low that day, and none had gone unread for longer than its allowance.
+spec fn is_reassuring(advisor: Advisor, stage: Int, day: Int) -> Bool {
+  every gauge in advisor.gauges {
+    not gauge.holds(stage, day)
+      and gauge.last_read(day) is some(last)
+      and day - last <= gauge.allowance
+  }
+}
+
+spec fn days_fully_read(advisor: Advisor, from: Int, through: Int) -> Int {
+  decreases through - from + 1
+
+  if through < from { return 0 }
+  is_read = every gauge in advisor.gauges { gauge.readings.has(through) }
+  days_fully_read(advisor, from, through - 1) + if is_read { 1 } else { 0 }
+}
+
+// Nobody eases on stale or thin evidence. Since any low reading or overlong gap, a recovery of so
+// many days takes that many on which every source was really read.
+pub proof fn recovery_takes_real_readings(
+  advisor: Advisor,
+  stage: Stage,
+  earlier: Int,
+  today: Int,
+  days: Size,
+) {
+  require earlier <= today
+  decreases today - earlier
+
+  claim if advisor.stayed_clear(stage, today, days) and not is_reassuring(advisor, stage, earlier) {
+    days_fully_read(advisor, earlier + 1, today) >= days
+  }
+
+  if earlier < today {
+    recovery_takes_real_readings(advisor, stage, earlier, today - 1, days)
+    recovery_takes_real_readings(advisor, stage, earlier, today - 1, max(days - 1, 0))
+  }
+}
+
+// With no allowances, a count is just the days in a row on which every source was read and clear.
+pub proof fn no_allowance_means_no_pause(advisor: Advisor, spell: Spell, today: Int) {
+  require every gauge in advisor.gauges { gauge.allowance == 0 }
+  require spell.since <= today
+  decreases today - spell.since
+
+  spec count = advisor.count_on(spell, today)
+  claim not advisor.is_paused(spell.stage, today)
+  claim every day in today - count + 1..=today { advisor.counts(spell.stage, day) }
+  claim count == today - spell.since or not advisor.counts(spell.stage, today - count)
+
+  if spell.since < today { no_allowance_means_no_pause(advisor, spell, today - 1) }
 }
 
 // Whether two zones differ only in what's dated after the day.
