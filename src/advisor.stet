@@ -227,6 +227,7 @@ pub fn Advisor.storage_spells(self, today: Day) -> List<Spell> {
 // Returns the day of the zone's first reading, or today if there hasn't been one.
 pub fn Advisor.first_day(self, today: Day) -> Day {
   claim result <= today
+  claim result == today or any gauge in @gauges { gauge.readings.has(result) }
   claim every gauge in @gauges {
     every day, _ in gauge.readings { result <= day }
   }

@@ -20,6 +20,7 @@ pub type Gauge {
   pub readonly first_day: Day?,
 }
   claim every day, _ in @readings { @first_day is some(first) and first <= day }
+  claim if @first_day is some(first) { @readings.has(first) }
 
   // Every reading is judged by the season of its own day.
   claim every date: time.Date {
@@ -91,7 +92,9 @@ pub spec fn Gauge.last_read(self, today: Int) -> Int? {
 // season of its own day and of every day since.
 pub spec fn Gauge.stands(self, stage: Int, read_on: Int, through: Int) -> Bool {
   through - read_on <= @allowance and @readings.get(read_on) is some(reading) and every day: Day {
-    if read_on <= day <= through { @stage_on(day, reading.storage) < stage }
+    if read_on <= day <= through {
+      @seasons.on(time.Date.from_day_number(day)).stage_at(reading.storage) < stage
+    }
   }
 }
 

@@ -247,7 +247,7 @@ spec fn agree_through(a: Zone, b: Zone, today: Int) -> Bool {
   same_plan and same_readings and same_declarations and same_notices and same_exemptions
 }
 
-// Nothing dated later changes a day's stages, or whether a use is banned on it.
+// Nothing dated later changes a day's stages, whether a use is banned on it, or its recovery.
 pub proof fn later_events_change_nothing(
   a: Zone,
   b: Zone,
@@ -259,6 +259,10 @@ pub proof fn later_events_change_nothing(
 
   claim a.status(date) == b.status(date)
   claim (a.rule_on(use, holder, date) is :banned) == (b.rule_on(use, holder, date) is :banned)
+  claim a.done_on(date.day_number()) == b.done_on(date.day_number())
+  claim every stage: Stage {
+    a.advisor.is_paused(stage, date.day_number()) == b.advisor.is_paused(stage, date.day_number())
+  }
 
   same_spells(a, b, date.day_number())
   same_recovery(a, b, date.day_number())
@@ -302,6 +306,10 @@ proof fn same_recovery(a: Zone, b: Zone, today: Int) {
 
   claim every spell: Spell {
     a.advisor.count_on(spell, today) == b.advisor.count_on(spell, today)
+  }
+
+  claim every stage: Stage {
+    a.advisor.is_paused(stage, today) == b.advisor.is_paused(stage, today)
   }
 
   if today > calendar_start { same_recovery(a, b, today - 1) }

@@ -208,6 +208,12 @@ pub fn Zone.rule_on(self, use: Use, holder: Text?, date: time.Date) -> Ruling {
   rulings.rule_on(question, @council, @exemptions, @advisor.periods.notice_days)
 }
 
+// The recovery days that are done toward the next step of easing, or 0 if there's nothing to ease.
+pub spec fn Zone.done_on(self, today: Int) -> Int {
+  spell = easing.spell_to_leave(@advisor.spell_on(today), @council.spell_on(today))
+  min(@advisor.count_on(spell, today), @advisor.periods.recovery_days)
+}
+
 // Returns none if there's nothing to ease.
 pub fn Zone.easing(self, date: time.Date) -> Easing? {
   spec day = date.day_number()
@@ -233,20 +239,13 @@ pub fn Zone.easing(self, date: time.Date) -> Easing? {
   }
 
   claim if result is some(step) { easing.shows_pause(step, @advisor, day) }
+  claim (result?.days_done else 0) == @done_on(day)
 
   today = date.day_number()
-  proof advisor.later_spell_counts_less(
-    @advisor,
-    @advisor.spell_on(day),
-    @council.spell_on(day),
-    day,
-  )
-  proof advisor.later_spell_counts_less(
-    @advisor,
-    @council.spell_on(day),
-    @advisor.spell_on(day),
-    day,
-  )
+  spec storage = @advisor.spell_on(day)
+  spec declared = @council.spell_on(day)
+  proof advisor.later_spell_counts_less(@advisor, storage, declared, day)
+  proof advisor.later_spell_counts_less(@advisor, declared, storage, day)
   easing.next_step(@advisor, @storage_spell(today), @council.declared(today), today)
 }
 
@@ -292,18 +291,48 @@ fn source_status(gauge: Gauge, date: time.Date) -> SourceStatus {
   SourceStatus { source: gauge.source, latest, triggers }
 }
 
+pub spec fn Zone.describes(self, gap: Gap, outage: Outage) -> Bool {
+  @advisor.gauges.get(outage.source) is some(gauge)
+    and gap.source == gauge.source
+    and gap.from.day_number() == outage.from
+    and gap.through.day_number() == outage.through
+    and gap.days == outage.through - outage.from + 1
+    and gap.lost == @done_on(outage.from + gauge.allowance - 1)
+}
+
 // Returns the gaps from the zone's first reading through the date, by first day and then in the
 // zone's order of sources. Returns none if the zone has no reading by then.
 pub fn Zone.gaps(self, date: time.Date) -> List<Gap>? {
+  spec last = date.day_number()
+  spec first = @advisor.first_day(last)
+  claim (result is none) == every gauge in @advisor.gauges { gauge.last_read(last) is none }
+  claim result is none or any gauge in @advisor.gauges { gauge.readings.has(first) }
+  claim if result is some(gaps) {
+    long = outages.find_long(@advisor.gauges, first, last)
+    gaps.size == long.size and every i, gap in gaps { @describes(gap, long[i]) }
+  }
+
   today = date.day_number()
   first_day = @advisor.first_day(today)
   if not @advisor.gauges.any(gauge => gauge.readings.has(first_day)) { return none }
 
   spells = @advisor.storage_spells(today)
+  prove every day: Day {
+    if day <= today { spell_in(spells, day) == @advisor.spell_on(day) }
+  }
+
   outages.find_long(@advisor.gauges, first_day, today).map(outage => @gap_of(outage, spells))
 }
 
 fn Zone.gap_of(self, outage: Outage, spells: [Spell]) -> Gap {
+  proved require @advisor.gauges.get(outage.source) is some(unread)
+    and outage.from + unread.allowance <= outage.through
+  proved require every day: Day {
+    if day <= outage.through { spell_in(spells, day) == @advisor.spell_on(day) }
+  }
+
+  claim @describes(result, outage)
+
   gauge = @advisor.gauges[outage.source]
   last_allowed = Day.of(outage.from + gauge.allowance - 1)
   Gap {
