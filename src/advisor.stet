@@ -207,10 +207,12 @@ pub fn Advisor.storage_spells(self, today: Day) -> List<Spell> {
   proof normal_until_read(self, first_day - 1)
   for day in first_day..today + 1 {
     invariant spells[spells.size - 1] == @spell_on(day - 1)
-    invariant count == @count_on(@spell_on(day - 1), day - 1)
     invariant every past in spells[spells.size - 1].since..day {
       spells[spells.size - 1] == @spell_on(past)
     }
+
+    // The count that's carried is always that of the current spell.
+    invariant count == @count_on(@spell_on(day - 1), day - 1)
 
     current = spells[spells.size - 1]
     count = @next_count(current, count, day)

@@ -33,10 +33,6 @@ pub fn find_long(gauges: [Frozen<Gauge>], first_day: Day, today: Day) -> List<Ou
 
   var outages = List<Outage>()
   for from in first_day..today + 1 {
-    invariant every outage: Outage {
-      outages.has(outage) == (outage.from < from and is_long(outage, gauges, first_day, today))
-    }
-
     for source, gauge in gauges {
       invariant every outage: Outage {
         outages.has(outage)

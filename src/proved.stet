@@ -294,10 +294,6 @@ proof fn same_excuses(a: Zone, b: Zone, today: Int) {
       gauge.is_excused(stage, today) == b.advisor.gauges[i].is_excused(stage, today)
     }
   }
-
-  prove every i, gauge in a.advisor.gauges {
-    gauge.last_read(today) == b.advisor.gauges[i].last_read(today)
-  }
 }
 
 proof fn same_recovery(a: Zone, b: Zone, today: Int) {

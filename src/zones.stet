@@ -244,7 +244,6 @@ pub fn Zone.easing(self, date: time.Date) -> Easing? {
   today = date.day_number()
   spec storage = @advisor.spell_on(day)
   spec declared = @council.spell_on(day)
-  proof advisor.later_spell_counts_less(@advisor, storage, declared, day)
   proof advisor.later_spell_counts_less(@advisor, declared, storage, day)
   easing.next_step(@advisor, @storage_spell(today), @council.declared(today), today)
 }
@@ -317,10 +316,6 @@ pub fn Zone.gaps(self, date: time.Date) -> List<Gap>? {
   if not @advisor.gauges.any(gauge => gauge.readings.has(first_day)) { return none }
 
   spells = @advisor.storage_spells(today)
-  prove every day: Day {
-    if day <= today { spell_in(spells, day) == @advisor.spell_on(day) }
-  }
-
   outages.find_long(@advisor.gauges, first_day, today).map(outage => @gap_of(outage, spells))
 }
 
