@@ -9,6 +9,7 @@ says which uses are allowed on a day and what easing would require.
     tmp/main status demo/plan.json demo/readings.txt demo/council.txt --zone north --on 2027-06-23
     tmp/main status demo/plan.json demo/readings.txt demo/council.txt --on 2027-06-15 --holder bowling-club
     tmp/main history demo/plan.json demo/readings.txt demo/council.txt --through 2027-06-30
+    tmp/main gaps demo/plan.json demo/readings.txt demo/council.txt --through 2027-06-30
 
 The first prints:
 
@@ -54,6 +55,7 @@ A plan is a JSON file, like [demo/plan.json](demo/plan.json). Each name in it is
 | `stages` | The stages after `normal`, mildest first. Each keeps the bans of those before it |
 | `sources` | Each source's seasons. A season lasts until the next, and has a threshold for every stage |
 | `zones` | The sources that serve each zone |
+| `gap_days` | Optional. Each source's *allowance* of unread days in a row, from 0 to 31, as in `{"lake": 2}`. An unlisted source has 0 |
 
 ## The events
 Events are lines of text, in any order and in any number of files. Lines end with LF or CR LF, and
@@ -72,9 +74,14 @@ An exemption with no `for` is for everyone in its zone. Declaring `normal` lifts
   the season's threshold, and is clear when storage is read at or above it.
 - **Tightening.** Once any source's trigger has held for `trigger_days`, its stage is recommended,
   however many stages that skips. A missing reading pauses that count, and a clear one restarts it.
-- **Easing.** The next milder stage is recommended once every source has been clear of the present
-  stage for `recovery_days` in a row. A dip or a missing reading restarts that count, and so does
-  each change of stage. The storage stage and the declared stage, below, each keep their own count.
+- **Easing.** The next milder stage is recommended once `recovery_days` have counted. A day *counts*
+  if every source is read, and clear of the present stage. It's *paused* if every source is clear or
+  excused, and at least one is excused: the count stays, and so does any advice to ease. Any other day
+  restarts the count, and so does each change of stage. The storage stage and the declared stage,
+  below, each keep their own count.
+- **Excuses.** An unread source is excused for a stage if its latest reading is at most its allowance
+  days old, and is at or above that stage's threshold for the reading's day and every day since. So a
+  new season can end an excuse. A source that's never been read isn't excused.
 - **Declarations.** Only the council changes the declared stage, and it may choose any. The *storage
   stage* follows the readings alone. The recommendation is the same, unless the declared stage is
   stricter. Then it's the declared stage, or the one below while that stage's own recovery period
@@ -83,7 +90,31 @@ An exemption with no `for` is for everyone in its zone. Declaring `normal` lifts
 - **Enforcement.** A ban is enforceable `notice_days` after a notice of its stage or a stricter one,
   if it has stayed declared since. It ends on the day it's lifted, and needs a new notice to return.
 
-[NOTES.md](NOTES.md) has the finer points, and the questions that the spec left open.
+[NOTES.md](NOTES.md) has the finer points.
+
+## Missing readings
+**A zone's sources must be read on the same days for recovery to advance.** An allowance keeps the
+count, and never adds to it. If two sources are only read on alternate days, their zone never eases.
+
+In `status`, a trigger's clear days end with `, paused` while its source is excused. On a day that's
+paused for the stage being left, so does the `recovery` row. Each unread source is then listed as
+`due`, by the first day on which it wouldn't be excused:
+
+    Easing from warning to watch
+      recovery  2 of 3 days, paused
+      earliest  2027-06-07
+      needs     lake read daily at 40 or more from 2027-06-07
+                well read daily at 20 or more from 2027-06-07
+      due       lake by 2027-06-07
+                well by 2027-06-08
+
+`gaps` takes the same arguments as `history`, and shows which readings to chase. It lists each run of
+a source's unread days that's longer than its allowance, from the zone's first reading on. `lost` is
+the recovery days that were done on the day before the run outgrew its allowance.
+
+    Gaps in zone north through 2027-06-30
+      source     from        through     days  lost
+      millbrook  2027-06-19  2027-06-19  1     2
 
 ## The library
 Add it to a Stet program with `stet add PATH/TO/src water/drought`. It uses no files and no clock.
@@ -108,8 +139,8 @@ fn main() {
 }
 ```
 
-A `Zone` (src/zones.stet) also has `rule_on` for a use, `sources` for its triggers, `easing` and
-`history`.
+A `Zone` (src/zones.stet) also has `rule_on` for a use, `sources` for its triggers, `easing`,
+`history` and `gaps`.
 
 ## What's proved, and what's only tested
 The proofs run from a plan's `Draft` and a list of `Event`s to a zone's answers. They cover calls that
@@ -117,10 +148,11 @@ return, and don't rule out a panic: some indexes and sums are checked as the pro
 that compare two days, or two kinds of answer, are in [src/proved.stet](src/proved.stet).
 
 **Proved of the plan and the events**
-- A plan that's accepted has its draft's periods, stages, zones, seasons and thresholds. A use is
-  banned from the mildest stage that lists it.
-- Each zone gets the readings of the sources that serve it, and its own declarations, notices and
-  exemptions, and no others. Of two readings or declarations for a day, the later in the list stands.
+- A plan that's accepted has its draft's periods, stages, zones, seasons, thresholds and allowances.
+  A use is banned from the mildest stage that lists it.
+- Each zone gets the readings and allowances of the sources that serve it, and its own declarations,
+  notices and exemptions, and no others. Of two readings or declarations for a day, the later in the
+  list stands.
 - A replay is refused exactly when an event names something that the plan lacks, an exemption ends
   before it starts, or a notice is stricter than that day's declared stage. It points to such an event.
 - A reading is judged by the season that started most recently, as of its own date. It's clear of a
@@ -129,36 +161,51 @@ that compare two days, or two kinds of answer, are in [src/proved.stet](src/prov
 **Proved of a zone's answers**
 - The storage stage rises to the strictest stage whose trigger has held for the trigger period, that
   day and no sooner. A missing reading pauses that count, and a clear one restarts it.
-- It falls by one stage exactly when a recovery period of its own is complete, in which every source
-  was read, and clear, on every day.
+- It falls by one stage exactly when a recovery period of its own is complete, of counted days with
+  only paused days between them.
+- A source is excused, and a day counts, pauses or restarts recovery, exactly as the rules above say.
+  With no allowances, no day is paused, and a count is of clear days in a row.
+- After a low reading, or a gap that outgrows its allowance, recovery takes a full period of days on
+  which every source was read.
+- A day with a missing reading adds to no count. The recommendation doesn't fall on one, unless the
+  council lowers its stage. A paused day keeps advice to ease, unless the council changes its stage.
 - The declared stage changes only by a declaration, on its date.
 - The recommendation is the stricter of the storage stage and the declared stage, where the declared
   one counts as a stage milder while its own recovery period stands complete.
 - Unless the council lowers its stage that day, the recommendation falls by one stage at most. The
   stage that it leaves, or a stricter one, has then been recommended for a full recovery period, and
-  every source has been read and clear for as long. Rule 2 of NOTES.md says exactly when it falls.
+  as many days have counted, with only paused days between them. Rule 2 of NOTES.md says exactly when
+  it falls.
 - When the council lowers its stage, the recommendation follows at once, as far as the storage stage.
 - A stage is enforceable exactly when it was announced, the notice has run, and it has stayed declared
   since that notice. A use is ruled banned exactly when its stage is enforceable, and no exemption
   covers that holder, use and day.
 - A use that isn't banned gets the right reason, with its days of notice left or its exemption's end.
-- Each trigger is listed with that day's threshold, and just the days that it has held or been clear.
+- Each trigger is listed with that day's threshold, just the days that it has held or been clear, and
+  whether its source is excused.
 - The history gives each day the stages of that day's status, in order, and lists only changes.
-- Easing counts as done just the clear days in a row since storage or the council last moved to that
-  stage, up to the recovery period. It has no days left exactly when the step is recommended.
+- Easing counts as done just the stage's count since storage or the council last moved to it, up to
+  the recovery period. It has no days left exactly when the step is recommended.
+- Easing is paused exactly when the day is, and then lists each excused source in order, with the
+  first day on which it wouldn't be excused.
+- The gaps are exactly the unread runs that are longer than their allowances, in order. Each has lost
+  the days that easing counted as done on the day before it outgrew its allowance.
 - The storage that's worked out for a source, for each day that's left, is the least that's clear.
   Gathering each source's needs into the zone's answer is only tested.
-- Nothing in a zone's record that's dated later changes a day's stages, or which uses are banned.
+- Nothing in a zone's record that's dated later changes a day's stages, which uses are banned, its
+  recovery days done or whether it's paused.
 
 **Only tested**
 - Reading the plan's JSON and the events' lines, and which plans are accepted or refused.
 - The reason that's given for a refused event.
 - The latest reading that `Zone.sources` lists.
+- That nothing dated later changes a day's triggers, due dates or gaps.
 - The printed reports, today's date and the exit codes.
 
-Tests compare each day's stages, rulings and triggers with a separate model over generated droughts.
-Those have three zones that share sources, different seasons, missing readings, exemptions and
-same-day corrections. They also check that what easing is said to need is enough, and that nothing
-less will do. A script replays a century of daily readings from 20 sources into 50 zones, which takes
-about half a second and 170 MB. Another limits the time for centuries of declarations and notices.
-The time also grows with the days from the first event to the date, and with the plan's periods.
+Tests compare each day's stages, rulings, triggers, recovery and gaps with a separate model over
+generated droughts. Those have three zones that share sources, different seasons and allowances, runs
+of missing readings, exemptions and same-day corrections. They also check that what easing is said to
+need is enough, and that nothing less will do. A script replays a century of daily readings from 20
+sources into 50 zones, which takes about half a second and 170 MB, and then with many of them missing.
+Another limits the time for centuries of declarations and notices. The time also grows with the days
+from the first event to the date, and with the plan's periods and allowances.
