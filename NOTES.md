@@ -1,9 +1,10 @@
 # Notes
 
 ## Open questions for the owner
-1. **Should `gaps` show recovery that's lost when a new season ends an excuse?** It doesn't, since it
-   goes by the allowance alone. A run within the allowance isn't listed even if it restarted the count,
-   and a longer one has a `lost` of 0 if the season had already restarted it.
+1. **Should `status` for a day before a `shorten` line's date show the new last day?** It doesn't. The
+   ticket says that `status` shows the new last day, but rule 7 says that nothing dated later changes a
+   day's answer. So the new last day is shown from the date of the decision on. Which uses are allowed
+   is the same either way.
 
 ## Rules that must always hold
 1. Easing is recommended one stage at a time. The storage stage never falls by more than one stage in
@@ -27,13 +28,17 @@
    storage stage rises no sooner, and for no other reason.
 5. Nobody is held to a ban that hasn't been both declared and announced, with the full notice, or
    to one that has been lifted. Every other declared ban is enforceable.
-6. An exemption covers its holder, its use and its dates, and nothing else.
+6. An exemption covers its holder, its use and its dates, and nothing else. Its last day is the
+   earliest of its own and those of the shortenings that apply to it. One *applies* if it has the same
+   zone, use and holder, or neither has a holder, and the exemption's own line includes its date.
 7. Only the council changes the declared stage, and nothing dated later changes a day's answer, even
-   a gap that goes on to outgrow its allowance.
+   a gap that goes on to outgrow its allowance, or a decision to shorten an exemption.
 8. The history gives each day the same stages as that day's status.
 9. An unread source is *excused* for a stage exactly when its latest reading is at most its allowance
    days old, and is at or above the stage's threshold for the reading's day and every day since, today
    included. A source that's never been read isn't excused.
+10. Shortening never makes an exemption last longer, and never allows a use that would have been banned.
+11. Shortening changes no exemption of another holder, use or zone, and no stage.
 
 ## Other rules
 - To leave a stage, the triggers for that stage and every stricter one have to be clear, at every
@@ -58,15 +63,19 @@
 - Declaring the same stage again, or repeating a notice, restarts nothing.
 - A dip, or a missing reading that isn't excused, withdraws advice to ease that the council hasn't yet
   acted on, until there's been another full recovery period. A paused day keeps the advice.
+- `gaps` goes by the allowance alone. A run within the allowance isn't listed even if a new season made
+  it restart the count, and a longer one has a `lost` of 0 if the season had already restarted it.
 - In `gaps`, a source that starts late, or is never read, has a run from the zone's first reading.
 - Runs that outgrow their allowances on the same day each show the whole count as `lost`.
 - A reading that's due after 9999-12-31 is shown as so many days after the report's date. No season
   starts after that day.
 - A notice of a milder stage than the declared one announces just the milder bans, and lifts none.
 - While a stricter stage waits for its notice, the bans that were enforceable stay so.
-- An exemption runs from its own date through its last, across changes of stage. It's ended early
-  by changing its line. A holder is one word, and is matched exactly, including its case. A holder
-  with any kind of space or control character is refused, in a line of events or in `--holder`.
+- An exemption runs from its own date through its last, across changes of stage. A holder is one
+  word, and is matched exactly, including its case. A holder with any kind of space or control
+  character is refused, in a line of events or in `--holder`.
+- A shortening applies to an exemption that's granted on the day of the decision, whichever is listed
+  first. It's accepted for one that an earlier shortening has already ended, if its own line still runs.
 - A line of events is refused if it has another kind of line break inside it, such as a lone CR.
 - A stricter stage's threshold may equal a milder one's, but can't be above it.
 - A season that starts on February 29 starts on March 1 in other years.
