@@ -5,6 +5,7 @@ import ./council { Notice }
 import ./gauge { Gauge }
 import ./plan { Use }
 import ./rulings { Exemption, Question }
+import ./shortenings { Shortening }
 import ./stages { Day, Spell, Stage, calendar_start }
 import ./zones { Zone }
 
@@ -25,6 +26,7 @@ pub proof fn rulings_agree_with_status(zone: Zone, use: Use, holder: Text?, date
       and not rulings.is_exempt(
         Question { use, holder, today: date.day_number() },
         zone.exemptions,
+        zone.shortenings,
       ))
 }
 
@@ -244,7 +246,16 @@ spec fn agree_through(a: Zone, b: Zone, today: Int) -> Bool {
     if exemption.from <= today { a.exemptions.has(exemption) == b.exemptions.has(exemption) }
   }
 
-  same_plan and same_readings and same_declarations and same_notices and same_exemptions
+  same_shortenings = every cut: Shortening {
+    if cut.day <= today { a.shortenings.has(cut) == b.shortenings.has(cut) }
+  }
+
+  same_plan
+    and same_readings
+    and same_declarations
+    and same_notices
+    and same_exemptions
+    and same_shortenings
 }
 
 // Nothing dated later changes a day's stages, whether a use is banned on it, or its recovery.
@@ -273,7 +284,8 @@ pub proof fn later_events_change_nothing(
 proof fn same_exemption(a: Zone, b: Zone, question: Question) {
   require agree_through(a, b, question.today)
 
-  claim rulings.is_exempt(question, a.exemptions) == rulings.is_exempt(question, b.exemptions)
+  claim rulings.is_exempt(question, a.exemptions, a.shortenings)
+    == rulings.is_exempt(question, b.exemptions, b.shortenings)
 }
 
 proof fn same_enforcement(a: Zone, b: Zone, today: Int) {

@@ -4,9 +4,10 @@ pub module
 import time
 import ./council { Council }
 import ./plan { Use }
+import ./shortenings { Cutoffs, Shortening }
 import ./stages { Day }
 
-// With no holder, an exemption is for everyone in its zone.
+// With no holder, an exemption is for everyone in its zone. Its dates are those of its own line.
 pub data Exemption { use: Text, holder: Text?, from: Day, through: Day }
 
 // A use is allowed in every case but `banned`.
@@ -20,36 +21,58 @@ pub type Ruling =
 // With no holder, the question is about the general public.
 pub data Question { use: Use, holder: Text?, today: Day }
 
-pub spec fn Exemption.covers(self, question: Question) -> Bool {
+pub spec fn applies_to(cut: Shortening, exemption: Exemption) -> Bool {
+  cut.use == exemption.use
+    and cut.holder == exemption.holder
+    and exemption.from <= cut.day <= exemption.through
+}
+
+// Whether it lasts at least through that day, going by what's been decided by today.
+pub spec fn Exemption.lasts(self, last: Int, today: Int, cuts: [Shortening]) -> Bool {
+  last <= @through and every cut in cuts {
+    if cut.day <= today and applies_to(cut, self) { last <= cut.through }
+  }
+}
+
+pub spec fn Exemption.covers(self, question: Question, cuts: [Shortening]) -> Bool {
   @use == question.use.name
-    and @from <= question.today <= @through
+    and @from <= question.today
+    and @lasts(question.today, question.today, cuts)
     and (@holder is none or @holder == question.holder)
 }
 
-pub spec fn is_exempt(question: Question, exemptions: [Exemption]) -> Bool {
-  any exemption in exemptions { exemption.covers(question) }
+pub spec fn is_exempt(question: Question, exemptions: [Exemption], cuts: [Shortening]) -> Bool {
+  any exemption in exemptions { exemption.covers(question, cuts) }
 }
 
 // Whether the longest-lasting exemption that covers the question ends on that day.
-pub spec fn is_exempt_through(question: Question, exemptions: [Exemption], last: Int) -> Bool {
-  (any exemption in exemptions { exemption.covers(question) and exemption.through == last })
+pub spec fn is_exempt_through(
+  question: Question,
+  exemptions: [Exemption],
+  cuts: [Shortening],
+  last: Int,
+) -> Bool {
+  (any exemption in exemptions {
+    exemption.covers(question, cuts) and exemption.lasts(last, question.today, cuts)
+  })
     and every exemption in exemptions {
-      if exemption.covers(question) { exemption.through <= last }
+      if exemption.covers(question, cuts) { not exemption.lasts(last + 1, question.today, cuts) }
     }
 }
 
-// The council and the exemptions are those of the zone that's asked about.
+// The council, the exemptions and their shortenings are those of the zone that's asked about.
 pub fn rule_on(
   question: Question,
   council: Council,
   exemptions: [Exemption],
+  cuts: [Shortening],
   notice_days: Size,
 ) -> Ruling {
   claim (result is :banned)
     == (question.use.banned_from is some(stage)
       and council.may_enforce(stage, question.today, notice_days)
-      and not is_exempt(question, exemptions))
-  claim if result is :exempt(_) { is_exempt(question, exemptions) }
+      and not is_exempt(question, exemptions, cuts))
+  claim if result is :exempt(_) { is_exempt(question, exemptions, cuts) }
 
   // Nobody is held to a ban that isn't in force today, or to one that was never announced.
   claim if result is :banned and question.use.banned_from is some(stage) {
@@ -65,22 +88,26 @@ pub fn rule_on(
     :enforceable => :banned
   }
 
-  through = exempt_through(question, exemptions) else return without_exemption
+  through = exempt_through(question, exemptions, cuts) else return without_exemption
   :exempt(time.Date.from_day_number(through))
 }
 
 // Returns the last day of the longest-lasting exemption that applies today.
-fn exempt_through(question: Question, exemptions: [Exemption]) -> Day? {
-  claim (result is not none) == is_exempt(question, exemptions)
-  claim if result is some(last) { is_exempt_through(question, exemptions, last) }
+fn exempt_through(question: Question, exemptions: [Exemption], cuts: [Shortening]) -> Day? {
+  claim (result is not none) == is_exempt(question, exemptions, cuts)
+  claim if result is some(last) { is_exempt_through(question, exemptions, cuts, last) }
 
+  general = Cutoffs.new(cuts, question.use.name, none, question.today)
+  personal = Cutoffs.new(cuts, question.use.name, question.holder, question.today)
   var last: Day? = none
   for exemption in exemptions {
     if exemption.use != question.use.name { continue }
     if exemption.holder is not none and exemption.holder != question.holder { continue }
-    if exemption.from <= question.today <= exemption.through {
-      last = max(exemption.through, last else exemption.through)
-    }
+    if not (exemption.from <= question.today <= exemption.through) { continue }
+
+    cutoffs = if exemption.holder is none { general } else { personal }
+    through = min(exemption.through, cutoffs.earliest_since(exemption.from) else exemption.through)
+    if question.today <= through { last = max(through, last else through) }
   }
 
   last

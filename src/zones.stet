@@ -12,9 +12,15 @@ import ./outages { Outage }
 import ./plan { Use }
 import ./rulings { Exemption, Question, Ruling }
 import ./seasons { Storage }
+import ./shortenings { Shortening }
 import ./stages { Day, Spell, Stage, always_normal, calendar_start }
 
-pub data Zone { advisor: Advisor, council: Council, exemptions: List<Exemption> = [] }
+pub data Zone {
+  advisor: Advisor,
+  council: Council,
+  exemptions: List<Exemption> = [],
+  shortenings: List<Shortening> = [],
+}
 
 // Each Stage is a position in the plan's `stages`.
 pub data Status {
@@ -183,16 +189,17 @@ pub fn Zone.rule_on(self, use: Use, holder: Text?, date: time.Date) -> Ruling {
   claim (result is :banned)
     == (use.banned_from is some(stage)
       and @council.may_enforce(stage, asked.today, @advisor.periods.notice_days)
-      and not rulings.is_exempt(asked, @exemptions))
-  claim if result is :exempt(_) { rulings.is_exempt(asked, @exemptions) }
+      and not rulings.is_exempt(asked, @exemptions, @shortenings))
+  claim if result is :exempt(_) { rulings.is_exempt(asked, @exemptions, @shortenings) }
 
   // A use that's allowed is given the right reason, and the right date.
   spec is_declared =
     use.banned_from is some(stage) and @council.stays_declared(stage, asked.today, asked.today)
   claim (result is :allowed) == not is_declared
-  claim (result is :exempt(_)) == (is_declared and rulings.is_exempt(asked, @exemptions))
+  claim (result is :exempt(_))
+    == (is_declared and rulings.is_exempt(asked, @exemptions, @shortenings))
   claim if result is :exempt(through) {
-    rulings.is_exempt_through(asked, @exemptions, through.day_number())
+    rulings.is_exempt_through(asked, @exemptions, @shortenings, through.day_number())
   }
 
   claim if result is :awaiting_notice and use.banned_from is some(stage) {
@@ -205,7 +212,7 @@ pub fn Zone.rule_on(self, use: Use, holder: Text?, date: time.Date) -> Ruling {
   }
 
   question = Question { use, holder, today: date.day_number() }
-  rulings.rule_on(question, @council, @exemptions, @advisor.periods.notice_days)
+  rulings.rule_on(question, @council, @exemptions, @shortenings, @advisor.periods.notice_days)
 }
 
 // The recovery days that are done toward the next step of easing, or 0 if there's nothing to ease.
