@@ -5,11 +5,12 @@ import ./advisor { Advisor }
 import ./council { Council, Notice }
 import ./events { Event }
 import ./filing {
-  declaration_in, exemption_in, has_declarations, is_gauge_of, notice_in, reading_in,
+  declaration_in, exemption_in, has_declarations, is_gauge_of, notice_in, reading_in, shortening_in,
 }
 import ./gauge { Gauge }
 import ./plan { Plan }
 import ./rulings { Exemption }
+import ./shortenings { Shortening }
 import ./stages { Day, Stage }
 import ./zones { Zone }
 
@@ -23,6 +24,7 @@ pub type Refusal =
   | unknown_use(Text)
   | not_declared(stage: Text)
   | ends_before_start
+  | ends_before_decision
 
 pub Refusal is Shown {
   fn text(self) -> Text {
@@ -33,12 +35,13 @@ pub Refusal is Shown {
       :unknown_use(name) => "the plan has no use named {name}"
       :not_declared(stage) => "{stage} isn't declared on the date of this notice"
       :ends_before_start => "the exemption ends before it starts"
+      :ends_before_decision => "the new last day is before the date of this decision"
     }
   }
 }
 
 // What's gathered for one zone while the events are read.
-data Decisions { council: Council, exemptions: List<Exemption> }
+data Decisions { council: Council, exemptions: List<Exemption>, shortenings: List<Shortening> }
 
 type Replay { plan: read Plan, gauges: Map<Text, Gauge>, zones: Map<Text, Decisions> }
 
@@ -64,12 +67,13 @@ pub fn replay(plan: Plan, events: [Event]) -> Map<Text, Zone> fails RefusedEvent
     }
   }
 
-  // It has its own declarations, notices and exemptions, and nobody else's.
+  // It has its own declarations, notices, exemptions and shortenings, and nobody else's.
   claim if succeeds {
     every name, zone in result {
       has_declarations(zone.council, name, plan, events)
         and zone.council.notices == events.filter_map(event => notice_in(plan, event, name))
         and zone.exemptions == events.filter_map(event => exemption_in(event, name))
+        and zone.shortenings == events.filter_map(event => shortening_in(event, name))
     }
   }
 
@@ -113,6 +117,7 @@ spec fn Replay.has_filed(self, plan: Plan, events: [Event], announced: [Event]) 
       has_declarations(zone.council, name, plan, events)
         and zone.council.notices == announced.filter_map(event => notice_in(plan, event, name))
         and zone.exemptions == events.filter_map(event => exemption_in(event, name))
+        and zone.shortenings == events.filter_map(event => shortening_in(event, name))
     }
 }
 
@@ -125,7 +130,7 @@ fn Replay.new(plan: Plan) -> Replay {
   }
 
   for name, _ in plan.zones {
-    zones[name] = Decisions { council: Council.new(), exemptions: [] }
+    zones[name] = Decisions { council: Council.new(), exemptions: [], shortenings: [] }
   }
 
   Replay { plan, gauges, zones }
@@ -162,6 +167,8 @@ fn Replay.apply(edit self, event: Event) {
           == before.council.notices + [event].filter_map(each => notice_in(@plan, each, name))
         and zone.exemptions
           == before.exemptions + [event].filter_map(each => exemption_in(each, name))
+        and zone.shortenings
+          == before.shortenings + [event].filter_map(each => shortening_in(each, name))
         and every day: Day {
           zone.council.declarations.get(day)
             == (declaration_in(@plan, event, name, day) else before.council.declarations.get(day))
@@ -184,12 +191,22 @@ fn Replay.apply(edit self, event: Event) {
       if not @zone_named(zone).council.announce(notice) { fail Refusal.not_declared(name) }
     }
     :exemption(zone, use, through, holder) => {
-      if not @plan.uses.any(known => known.name == use) { fail Refusal.unknown_use(use) }
+      @check_use(use)
       if through < event.date { fail Refusal.ends_before_start }
       exemption = Exemption { use, holder, from: day, through: through.day_number() }
       @zone_named(zone).exemptions.push(exemption)
     }
+    :shortening(zone, use, through, holder) => {
+      @check_use(use)
+      if through < event.date { fail Refusal.ends_before_decision }
+      shortening = Shortening { use, holder, day, through: through.day_number() }
+      @zone_named(zone).shortenings.push(shortening)
+    }
   }
+}
+
+fn Replay.check_use(self, name: Str) {
+  if not @plan.uses.any(known => known.name == name) { fail Refusal.unknown_use(name) }
 }
 
 fn Replay.stage_named(self, name: Str) -> Stage {
@@ -205,6 +222,7 @@ spec fn Replay.makes(self, name: Text, zone: Zone) -> Bool {
   @zones.get(name) is some(decisions)
     and identical(zone.council, decisions.council)
     and zone.exemptions == decisions.exemptions
+    and zone.shortenings == decisions.shortenings
     and zone.advisor.periods == @plan.periods
     and @plan.zones.get(name) is some(serving)
     and zone.advisor.gauges.size == serving.size
@@ -225,6 +243,7 @@ fn Replay.finish(take self) -> Map<Text, Zone> {
       advisor: Advisor { gauges: serving, periods: @plan.periods },
       council: decisions.council,
       exemptions: decisions.exemptions,
+      shortenings: decisions.shortenings,
     }
   }
 

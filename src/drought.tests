@@ -70,6 +70,24 @@ test refusal {
   "2027-06-02 notice north normal"                   => "accepted"
 }
 
+// The club's lawns are exempt in the north from June 4 through June 9.
+fn shortening(day: time.Day, rest: Str) -> Text {
+  line = "{june(day)} shorten {rest}"
+  _ = replay_lines([line[..]] + dry_june[..]) catch RefusedEvent(e) {
+    return "{e.index}: {e.reason}"
+  }
+
+  "accepted"
+}
+
+test shortening {
+  5, "north lawns through 2027-06-05 for club" => "accepted"
+  5, "north lawns through 2027-06-30 for club" => "accepted"
+  5, "north lawns through 2027-06-04 for club" => "0: the new last day is before the date of this decision"
+  5, "south lawns through 2027-06-05 for club" => "0: the plan has no zone named south"
+  5, "north ponds through 2027-06-05 for club" => "0: the plan has no use named ponds"
+}
+
 // Returns the harbor's recommended stage on each of June's first ten days, as a digit. Its source
 // is read at each of `storage` in turn.
 fn harbor_advice(storage: [Int], declarations: [(time.Day, Str)]) -> Text {

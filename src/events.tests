@@ -12,6 +12,10 @@ test "each kind of event is read" {
     == :exemption("north", "lawns", june_9, none)
   expect kind_of("exempt north lawns through 2027-06-09 for club")
     == :exemption("north", "lawns", june_9, "club")
+  expect kind_of("shorten north lawns through 2027-06-09")
+    == :shortening("north", "lawns", june_9, none)
+  expect kind_of("shorten north lawns through 2027-06-09 for club")
+    == :shortening("north", "lawns", june_9, "club")
 }
 
 expect parse_line(each("", " \t", "# 2027-06-01 declare north watch")) is none
@@ -30,6 +34,14 @@ test "a malformed line is refused, and never read as something else" {
   expect kind_of("exempt north lawns through 2027-06-09 except club") fails :bad_exemption
   expect kind_of("exempt north lawns from 2027-06-09{each("", " for club")}") fails :bad_exemption
   expect kind_of("exempt north lawns through never") fails :bad_date
+}
+
+test "a malformed shortening is refused, and never taken to be for everyone" {
+  line = "shorten north lawns through 2027-06-09"
+  expect kind_of("{line} {each("for", "club", "for a club", "except club")}") fails :bad_shortening
+  expect kind_of("shorten north lawns to 2027-06-09{each("", " for club")}") fails :bad_shortening
+  expect kind_of("shorten north lawns through 2027-06-31") fails :bad_date
+  expect kind_of("{line} for club\u{a0}") fails :bad_holder
 }
 
 expect kind_of(

@@ -8,6 +8,7 @@ import ./gauge { Gauge }
 import ./plan { Plan }
 import ./rulings { Exemption }
 import ./seasons { Storage }
+import ./shortenings { Shortening }
 import ./stages { Day, calendar_end, calendar_start }
 
 // What an event, if it's of that kind, records for the source or the zone.
@@ -31,6 +32,12 @@ pub spec fn exemption_in(event: Event, zone: Text) -> Exemption? {
   :exemption(named, use, through, holder) = event.kind else return none
   if named != zone { return none }
   Exemption { use, holder, from: event.date.day_number(), through: through.day_number() }
+}
+
+pub spec fn shortening_in(event: Event, zone: Text) -> Shortening? {
+  :shortening(named, use, through, holder) = event.kind else return none
+  if named != zone { return none }
+  Shortening { use, holder, day: event.date.day_number(), through: through.day_number() }
 }
 
 // Whether the gauge has the source's seasons and allowance, and for each day, the last of its
@@ -62,13 +69,13 @@ pub spec fn declared_by(plan: Plan, events: [Event], zone: Text, day: Int) -> In
     else declared_by(plan, events, zone, day - 1)
 }
 
-// Whether the event names only what the plan has, and doesn't end before it starts.
+// Whether the event names only what the plan has, and has no last day before its own date.
 pub spec fn fits(plan: Plan, event: Event) -> Bool {
   match event.kind {
     :reading(source, _) => plan.sources.has(source)
     :declaration(zone, stage) | :notice(zone, stage) =>
       plan.zones.has(zone) and plan.stages.has(stage)
-    :exemption(zone, use, through, _) =>
+    :exemption(zone, use, through, _) | :shortening(zone, use, through, _) =>
       plan.zones.has(zone) and plan.uses.any(known => known.name == use) and event.date <= through
   }
 }

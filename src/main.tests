@@ -505,3 +505,138 @@ test "gaps fails as history does" with scenarios {
     expect run_command("gaps plan readings --on 2027-06-01").exit_code == 2
   })
 }
+
+const two_zone_plan = """
+  \{"trigger_days": 1, "recovery_days": 3, "notice_days": 2, "uses": ["lawns", "pools"],
+   "stages": [\{"name": "watch", "bans": ["lawns", "pools"]}],
+   "sources": \{"lake": [\{"from": "01-01", "below": \{"watch": 50}}]},
+   "zones": \{"north": ["lake"], "south": ["lake"]}}
+  """
+
+// Both uses are banned in both zones from June 3. The given lines start at line 6.
+fn with_bans(lines: [Str], scene: fn()) {
+  bans: [Str] = [
+    "2027-06-01 reading lake 40",
+    "2027-06-01 declare north watch",
+    "2027-06-01 notice north watch",
+    "2027-06-01 declare south watch",
+    "2027-06-01 notice south watch",
+  ]
+  text = (bans + lines).join("\n")
+  files: [(Str, [u8])] = [("plan", two_zone_plan.bytes), ("events", text.bytes)]
+  scenarios.run(main, autostart: false, files: files, scene)
+}
+
+fn club_status(june: time.Day, options: Str = "--zone north") -> Text {
+  printed("status plan events --on 2027-06-{june} --holder club {options}")
+}
+
+fn club_page(zone: Str, june: time.Day, lawns: Str, pools: Str) -> Text {
+  """
+    Zone {zone} on 2027-06-{june}
+      recommended  watch
+      declared     watch
+      enforceable  watch
+
+    Uses for club
+      lawns  {lawns}
+      pools  {pools}
+
+    Triggers
+      lake not read since 2027-06-01, at 40  watch below 50  held 1 day
+
+    Easing from watch to normal
+      recovery  0 of 3 days
+      earliest  2027-06-{june + 3}
+      needs     lake read daily at 50 or more from 2027-06-{june + 1}
+
+    """
+}
+
+fn through(month_day: Str) -> Text { "allowed by an exemption through 2027-{month_day}" }
+
+const club_lawns = "2027-06-10 exempt north lawns through 2027-07-31 for club"
+const club_lawns_cut = "2027-06-20 shorten north lawns through 2027-06-25 for club"
+
+test "status shows an exemption's new last day, from the date of the decision" with scenarios {
+  with_bans([club_lawns, club_lawns_cut], () => {
+    expect club_status(19) == club_page("north", 19, through("07-31"), "BANNED")
+    expect club_status(20) == club_page("north", 20, through("06-25"), "BANNED")
+    expect club_status(25) == club_page("north", 25, through("06-25"), "BANNED")
+  })
+}
+
+test "a shortening ends the exemption of its own use and zone" with scenarios {
+  lines: [Str] = [
+    club_lawns,
+    "2027-06-10 exempt north pools through 2027-07-31 for club",
+    "2027-06-10 exempt south lawns through 2027-07-31 for club",
+    club_lawns_cut,
+  ]
+  with_bans(lines, () => {
+    north = club_page("north", 26, "BANNED", through("07-31"))
+    south = club_page("south", 26, through("07-31"), "BANNED")
+    expect club_status(26, "") == "{north}\n{south}"
+  })
+}
+
+test "a holder's exemption and everyone's are shortened separately" with scenarios {
+  lines: [Str] = [
+    "2027-06-10 exempt north lawns through 2027-07-31",
+    "2027-06-10 exempt north lawns through 2027-06-30 for club",
+    "2027-06-10 exempt north pools through 2027-07-31",
+    "2027-06-10 exempt north pools through 2027-07-31 for club",
+    "2027-06-20 shorten north lawns through 2027-06-20",
+    "2027-06-20 shorten north pools through 2027-06-20 for club",
+  ]
+  with_bans(lines, () => {
+    expect club_status(21) == club_page("north", 21, through("06-30"), through("07-31"))
+  })
+}
+
+test "the earliest last day stands, in any order of lines" with scenarios {
+  lines: [Str] = [
+    "2027-06-21 shorten north lawns through 2027-06-23 for club",
+    "2027-06-22 shorten north lawns through 2027-06-28 for club",
+    club_lawns,
+    "2027-06-20 exempt north lawns through 2027-08-31 for club",
+    club_lawns_cut,
+    "2027-06-10 exempt north pools through 2027-06-30 for club",
+    "2027-06-15 shorten north pools through 2027-07-31 for club",
+  ]
+  with_bans(if each(false, true) { lines.reversed() } else { copy lines }, () => {
+    expect club_status(22) == club_page("north", 22, through("06-23"), through("06-30"))
+  })
+}
+
+test "a shortening leaves a later exemption alone, and revives no ended one" with scenarios {
+  lines: [Str] = [
+    club_lawns,
+    club_lawns_cut,
+    "2027-06-21 exempt north lawns through 2027-07-10 for club",
+    "2027-06-20 shorten north pools through 2027-06-22 for club",
+    "2027-06-20 exempt north pools through 2027-07-31 for club",
+    "2027-06-24 shorten north pools through 2027-06-30 for club",
+  ]
+  with_bans(lines, () => {
+    expect club_status(26) == club_page("north", 26, through("07-10"), "BANNED")
+  })
+}
+
+test "a shortening may be in an earlier file, and changes no history or gap" with scenarios {
+  with_bans([club_lawns], () => {
+    write_file("cuts", club_lawns_cut)
+    expect printed("status plan cuts events --on 2027-06-26 --holder club --zone north")
+      == club_page("north", 26, "BANNED", "BANNED")
+    command = each("history", "gaps")
+    expect printed("{command} plan cuts events --through 2027-06-30")
+      == printed("{command} plan events --through 2027-06-30")
+  })
+}
+
+test "a shortening can't end before its own date" with scenarios {
+  with_bans([club_lawns, "2027-06-20 shorten north lawns through 2027-06-19 for club"], () => {
+    expect run_command("status plan events --on 2027-06-26")
+      == refused(1, "events:7: the new last day is before the date of this decision")
+  })
+}
