@@ -11,7 +11,7 @@ pub fn DaySet.new() -> DaySet {
   DaySet { days: SortedMap.new() }
 }
 
-pub spec fn DaySet.has(self, day: Day) -> Bool { @days.has(day) }
+pub fn DaySet.has(self, day: Day) -> Bool { @days.has(day) }
 
 pub fn DaySet.add(edit self, day: Day) {
   claim every other: Day { @has(other) == (other == day or (old self).has(other)) }
@@ -23,6 +23,14 @@ pub fn DaySet.remove(edit self, day: Day) {
   claim every other: Day { @has(other) == (other != day and (old self).has(other)) }
 
   _ = @days.remove(day)
+}
+
+pub fn DaySet.remove_between(edit self, from: Day, through: Day) {
+  claim every day: Day {
+    @has(day) == ((old self).has(day) and not (from <= day <= through))
+  }
+
+  while @first_from(from) is some(day) and day <= through { @remove(day) }
 }
 
 pub fn DaySet.last_through(self, through: Day) -> Day? {

@@ -12,6 +12,7 @@ import ./plan { Plan }
 import ./rulings { Exemption }
 import ./shortenings { Shortening }
 import ./stages { Day, Stage }
+import ./strays { find_stray }
 import ./zones { Zone }
 
 // `index` is the event's position in the list that was replayed.
@@ -25,6 +26,7 @@ pub type Refusal =
   | not_declared(stage: Text)
   | ends_before_start
   | ends_before_decision
+  | nothing_to_shorten
 
 pub Refusal is Shown {
   fn text(self) -> Text {
@@ -36,6 +38,7 @@ pub Refusal is Shown {
       :not_declared(stage) => "{stage} isn't declared on the date of this notice"
       :ends_before_start => "the exemption ends before it starts"
       :ends_before_decision => "the new last day is before the date of this decision"
+      :nothing_to_shorten => "no exemption with this zone, use and holder includes this date"
     }
   }
 }
@@ -90,6 +93,8 @@ pub fn replay(plan: Plan, events: [Event]) -> Map<Text, Zone> fails RefusedEvent
       state.apply(event) catch reason { fail RefusedEvent { index, reason } }
     }
   }
+
+  if find_stray(events) is some(index) { fail RefusedEvent { index, reason: :nothing_to_shorten } }
 
   for index, event in events {
     invariant state.has_filed(plan, events, events[..index])

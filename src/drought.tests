@@ -88,6 +88,16 @@ test shortening {
   5, "north ponds through 2027-06-05 for club" => "0: the plan has no use named ponds"
 }
 
+const stray = "0: no exemption with this zone, use and holder includes this date"
+
+test "a shortening needs an exemption with its zone, use and holder, that includes its date" {
+  expect shortening(each(4, 9), "north lawns through 2027-06-30 for club") == "accepted"
+  expect shortening(each(3, 10), "north lawns through 2027-06-30 for club") == stray
+  expect shortening(5, "harbor lawns through 2027-06-30 for club") == stray
+  expect shortening(5, "north pools through 2027-06-30 for club") == stray
+  expect shortening(5, "north lawns through 2027-06-30{each("", " for Club")}") == stray
+}
+
 // Returns the harbor's recommended stage on each of June's first ten days, as a digit. Its source
 // is read at each of `storage` in turn.
 fn harbor_advice(storage: [Int], declarations: [(time.Day, Str)]) -> Text {

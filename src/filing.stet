@@ -80,9 +80,24 @@ pub spec fn fits(plan: Plan, event: Event) -> Bool {
   }
 }
 
-// Whether it also announces nothing stricter than what's declared on its date.
+// Whether it's a shortening, and no exemption with its zone, use and holder includes its date.
+pub spec fn is_stray(events: [Event], event: Event) -> Bool {
+  :shortening(zone, use, _, holder) = event.kind else return false
+  not any other in events { grants(other, zone, use, holder, event.date.day_number()) }
+}
+
+pub spec fn grants(event: Event, zone: Text, use: Text, holder: Text?, day: Int) -> Bool {
+  :exemption(in_zone, of_use, through, to_holder) = event.kind else return false
+  in_zone == zone
+    and of_use == use
+    and to_holder == holder
+    and event.date.day_number() <= day <= through.day_number()
+}
+
+// Whether it fits, isn't a stray, and announces nothing stricter than what's declared on its date.
 pub spec fn is_sound(plan: Plan, events: [Event], event: Event) -> Bool {
   fits(plan, event)
+    and not is_stray(events, event)
     and if event.kind is :notice(zone, _) and notice_in(plan, event, zone) is some(notice) {
       notice.stage <= declared_by(plan, events, zone, notice.day)
     }

@@ -640,3 +640,29 @@ test "a shortening can't end before its own date" with scenarios {
       == refused(1, "events:7: the new last day is before the date of this decision")
   })
 }
+
+const stray_message = "no exemption with this zone, use and holder includes this date"
+
+test "a misspelled holder is refused, even if everyone is exempt" with scenarios {
+  lines: [Str] = [
+    club_lawns,
+    "2027-06-10 exempt north lawns through 2027-07-31",
+    "2027-06-20 shorten north lawns through 2027-06-25 for clubb",
+  ]
+  with_bans(lines, () => {
+    expect run_command("status plan events --on 2027-06-26")
+      == refused(1, "events:8: {stray_message}")
+  })
+}
+
+test "a shortening that falls between two exemptions is refused" with scenarios {
+  lines: [Str] = [
+    "2027-06-10 exempt north lawns through 2027-06-19 for club",
+    "2027-06-21 exempt north lawns through 2027-07-31 for club",
+    club_lawns_cut,
+  ]
+  with_bans(lines, () => {
+    expect run_command("{each("history", "gaps")} plan events --through 2027-06-26")
+      == refused(1, "events:8: {stray_message}")
+  })
+}
