@@ -9,10 +9,13 @@ pub data ModelDay { sources: List<SourceDay>, zones: List<ZoneDay> }
 // The storage is none if the source wasn't read.
 pub data SourceDay { storage: Int?, thresholds: [Int; 3] }
 
-pub data ZoneDay { declaration: Int?, notice: Int?, permit: Permit? }
+pub data ZoneDay { declaration: Int?, notice: Int?, permit: Permit?, cuts: List<Permit> = [] }
 
-// An exemption. Its days include the one on which it's granted.
+// An exemption, or what a shortening leaves of one. Its days include the one on which it's decided.
 pub data Permit { use: Text, holder: Text?, days_left: Int }
+
+// An exemption whose own line hasn't run out, and the days that shortenings have left it.
+pub data Grant { line: Permit, days_left: Int }
 
 pub data Model {
   zone: Int,
@@ -30,7 +33,7 @@ pub data Model {
   declared: Int = 0,
   declared_recovery: Int = 0,
   notice_age: [Int?; 4] = [none; 4],  // by stage
-  permits: List<Permit> = [],
+  grants: List<Grant> = [],
 }
 
 pub fn Model.live_through(edit self, city: ModelDay) {
@@ -78,9 +81,22 @@ pub fn Model.live_through(edit self, city: ModelDay) {
     }
   }
 
-  for edit permit in @permits { permit.days_left -= 1 }
-  @permits.retain(permit => permit.days_left > 0)
-  if day.permit is some(permit) { @permits.push(permit) }
+  for edit grant in @grants {
+    grant.line.days_left -= 1
+    grant.days_left -= 1
+  }
+
+  @grants.retain(grant => grant.line.days_left > 0)
+  if day.permit is some(line) { @grants.push(Grant { line, days_left: line.days_left }) }
+  for cut in day.cuts {
+    for edit grant in @grants {
+      if grant.is_named_by(cut) { grant.days_left = min(grant.days_left, cut.days_left) }
+    }
+  }
+}
+
+pub fn Grant.is_named_by(self, cut: Permit) -> Bool {
+  @line.use == cut.use and @line.holder == cut.holder
 }
 
 fn Model.recovery_after(self, before: Int, stage: Int) -> Int {
@@ -127,9 +143,9 @@ pub fn Model.is_enforceable(self, stage: Int) -> Bool {
 // How many days are left of the holder's longest exemption, counting today, or 0 if there's none.
 pub fn Model.days_exempt(self, use: Str, holder: Text?) -> Int {
   var longest = 0
-  for permit in @permits {
-    if permit.use == use and [none, holder].has(permit.holder) {
-      longest = max(longest, permit.days_left)
+  for grant in @grants {
+    if grant.line.use == use and [none, holder].has(grant.line.holder) {
+      longest = max(longest, grant.days_left)
     }
   }
 

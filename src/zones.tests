@@ -94,7 +94,21 @@ fn Drought.days(self) -> List<ModelDay> {
     days.push(ModelDay { sources, zones })
   }
 
+  for zone in 0..zone_names.size { @add_cuts(edit days, zone, edit rng) }
   days
+}
+
+// Each shortening names an exemption whose own line includes its day.
+fn Drought.add_cuts(self, edit days: List<ModelDay>, zone: Int, edit rng: random.Rng) {
+  var uncut = @model(zone)
+  for edit day in days {
+    uncut.live_through(day)
+    for grant in uncut.grants {
+      if rng.below(8) == 0 {
+        day.zones[zone].cuts.push(Permit { ..grant.line, days_left: 1 + rng.below(6) })
+      }
+    }
+  }
 }
 
 fn draw_permit(edit rng: random.Rng) -> Permit {
@@ -137,7 +151,7 @@ fn events_on(index: Int, day: ModelDay) -> List<Event> {
   }
 
   for zone, name in zone_names {
-    ZoneDay { declaration, notice, permit } = day.zones[zone]
+    ZoneDay { declaration, notice, permit, cuts } = day.zones[zone]
     if declaration is some(stage) { kinds.push(:declaration(name, stage_names[stage])) }
     if notice is some(stage) { kinds.push(:notice(name, stage_names[stage])) }
     if permit is some(granted) {
@@ -145,9 +159,15 @@ fn events_on(index: Int, day: ModelDay) -> List<Event> {
         :exemption(name, granted.use, date_of(index + granted.days_left - 1), granted.holder)
       )
     }
+
+    for cut in cuts { kinds.push(shortening_on(index, name, cut)) }
   }
 
   kinds.map(kind => Event { date: date_of(index), kind })
+}
+
+fn shortening_on(day: Int, zone: Str, cut: Permit) -> events.Kind {
+  :shortening(zone, cut.use, date_of(day + cut.days_left - 1), cut.holder)
 }
 
 fn Drought.zone(self, number: Int, all: [Event]) -> Zone {
@@ -251,6 +271,52 @@ test "every day's answers, and the history, agree with the model" (sample: Droug
     }
 
     expect zone.history(date_of(days.size - 1)) == changes
+  }
+}
+
+test "many overlapping exemptions are shortened as in the model" (sample: Drought) {
+  var days = sample.days(), rng = random.new(sample.seed)
+  for edit day in days {
+    permit = Permit { ..draw_permit(edit rng), use: "lawns" }
+    day.zones[0] = ZoneDay { declaration: 1, notice: 1, permit }
+  }
+
+  sample.add_cuts(edit days, 0, edit rng)
+  town = sample.zone(0, sample.events(days))
+  lawns = sample.plan().uses[3]
+  var expected = sample.model(0)
+  for index, day in days {
+    expected.live_through(day)
+    for holder in holders {
+      expect town.rule_on(lawns, holder, date_of(index))
+        == expected_ruling(expected, bans[3], holder, index)
+    }
+  }
+}
+
+test "a shortening is refused exactly when the model has nothing for it to apply to" (
+  sample: Drought,
+  count: DayCount,
+  number: ZoneNumber,
+) {
+  days = sample.days()
+  city = sample.plan()
+  others = sample.events(days)
+  var expected = sample.model(number)
+  for day in days[..count] { expected.live_through(day) }
+
+  for (use, _) in bans {
+    for holder in holders {
+      cut = Permit { use, holder, days_left: 1 }
+      kind = shortening_on(count - 1, zone_names[number], cut)
+      all = others + [Event { date: date_of(count - 1), kind }]
+      if expected.grants.any(grant => grant.is_named_by(cut)) {
+        _ = drought.replay(city, all)
+      } else {
+        refusal = drought.RefusedEvent { index: others.size, reason: :nothing_to_shorten }
+        expect drought.replay(city, all) fails drought.RefusedEvent(found) and found == refusal
+      }
+    }
   }
 }
 
