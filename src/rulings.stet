@@ -100,13 +100,25 @@ fn exempt_through(question: Question, exemptions: [Exemption], cuts: [Shortening
   general = Cutoffs.new(cuts, question.use.name, none, question.today)
   personal = Cutoffs.new(cuts, question.use.name, question.holder, question.today)
   var last: Day? = none
-  for exemption in exemptions {
+  for at, exemption in exemptions {
+    invariant (last is not none) == is_exempt(question, exemptions[..at], cuts)
+    invariant if last is some(day) { is_exempt_through(question, exemptions[..at], cuts, day) }
+
     if exemption.use != question.use.name { continue }
     if exemption.holder is not none and exemption.holder != question.holder { continue }
     if not (exemption.from <= question.today <= exemption.through) { continue }
 
     cutoffs = if exemption.holder is none { general } else { personal }
     through = min(exemption.through, cutoffs.earliest_since(exemption.from) else exemption.through)
+    prove every day: Int {
+      exemption.lasts(day, question.today, cuts)
+        == (cutoffs.allows(exemption.from, day) and day <= exemption.through)
+    }
+
+    prove every day: Int {
+      exemption.lasts(day, question.today, cuts) == (day <= through)
+    }
+
     if question.today <= through { last = max(through, last else through) }
   }
 

@@ -12,8 +12,26 @@ data Cutoff { day: Day, through: Day }
 // What's been decided so far for one use and holder. It's searched by halves, so that many
 // exemptions and many decisions stay quick.
 pub type Cutoffs { steps: List<Cutoff> }
+  claim every i in 0..@steps.size, j in i..@steps.size {
+    @steps[i].day <= @steps[j].day and @steps[i].through <= @steps[j].through
+  }
+
+// Whether an exemption that starts on one day may last through the other.
+pub spec fn Cutoffs.allows(self, from: Int, last: Int) -> Bool { all_allow(@steps, from, last) }
+
+spec fn all_allow(steps: [Cutoff], from: Int, last: Int) -> Bool {
+  every step in steps { step.day < from or last <= step.through }
+}
 
 pub fn Cutoffs.new(shortenings: [Shortening], use: Str, holder: Text?, today: Day) -> Cutoffs {
+  claim every from: Int, last: Int {
+    result.allows(from, last) == every cut in shortenings {
+      if cut.use == use and cut.holder == holder and from <= cut.day <= today {
+        last <= cut.through
+      }
+    }
+  }
+
   var steps = List<Cutoff>()
   for cut in shortenings {
     if cut.use == use and cut.holder == holder and cut.day <= today {
@@ -21,10 +39,30 @@ pub fn Cutoffs.new(shortenings: [Shortening], use: Str, holder: Text?, today: Da
     }
   }
 
+  Cutoffs.of(steps)
+}
+
+fn Cutoffs.of(take steps: List<Cutoff>) -> Cutoffs {
+  claim every from: Int, last: Int {
+    result.allows(from, last) == all_allow(old steps, from, last)
+  }
+
   steps.sort_by(step => step.day)
+  spec by_day = steps
 
   // What started by one decision's date also started by those of the later ones.
   for i in reverse 1..steps.size {
+    invariant steps.size == by_day.size
+    invariant every j, step in steps {
+      step.day == by_day[j].day
+        and step.through <= by_day[j].through
+        and any k in j..by_day.size { by_day[k].through == step.through }
+    }
+
+    invariant every j in max(i - 1, 0)..steps.size, k in j..steps.size {
+      steps[j].through <= steps[k].through
+    }
+
     steps[i - 1].through = min(steps[i - 1].through, steps[i].through)
   }
 
@@ -33,5 +71,7 @@ pub fn Cutoffs.new(shortenings: [Shortening], use: Str, holder: Text?, today: Da
 
 // Returns the earliest last day that was set on the given day or since.
 pub fn Cutoffs.earliest_since(self, from: Day) -> Day? {
+  claim every last: Int { @allows(from, last) == (last <= (result else last)) }
+
   @steps.get(@steps.partition_point(step => step.day < from))?.through
 }
