@@ -213,6 +213,98 @@ pub proof fn no_allowance_means_no_pause(advisor: Advisor, spell: Spell, today: 
   if spell.since < today { no_allowance_means_no_pause(advisor, spell, today - 1) }
 }
 
+// Whether two zones differ only in that the second has this shortening too, wherever it's listed.
+spec fn adds(before: Zone, after: Zone, cut: Shortening) -> Bool {
+  identical(after, Zone { ..before, shortenings: after.shortenings }) and every other: Shortening {
+    after.shortenings.has(other) == (other == cut or before.shortenings.has(other))
+  }
+}
+
+spec fn is_for_others(cut: Shortening, question: Question) -> Bool {
+  cut.use != question.use.name or cut.holder is not none and cut.holder != question.holder
+}
+
+// Rules 10 and 11 of NOTES.md. That a zone gets no other zone's shortenings is a claim of `replay`.
+pub proof fn shortening_does_no_harm(
+  before: Zone,
+  after: Zone,
+  cut: Shortening,
+  date: time.Date,
+  use: Use,
+  holder: Text?,
+) {
+  require adds(before, after, cut)
+
+  spec today = date.day_number()
+  spec question = Question { use, holder, today }
+  spec was = before.rule_on(use, holder, date)
+  spec now = after.rule_on(use, holder, date)
+  claim if was is :banned { now is :banned }
+  claim if now is :exempt(last) {
+    was is :exempt(longer) and last.day_number() <= longer.day_number()
+  }
+
+  // Nobody loses an exemption before the new last day is out.
+  claim if today <= cut.through and was is :exempt(_) { now is :exempt(_) }
+
+  // A ruling on another use or another holder stands. So does a holder's own exemption when
+  // everyone's is shortened.
+  claim if is_for_others(cut, question) { now == was }
+  claim every exemption in before.exemptions {
+    if exemption.use != cut.use or exemption.holder != cut.holder {
+      every last: Int {
+        exemption.lasts(last, today, after.shortenings)
+          == exemption.lasts(last, today, before.shortenings)
+      }
+    }
+  }
+
+  claim after.status(date) == before.status(date)
+
+  cut_only_shortens(before, after, cut, question)
+  if was is :exempt(longer) and now is :exempt(last) {
+    ends_no_later(before, after, cut, question, longer.day_number(), last.day_number())
+  }
+}
+
+proof fn cut_only_shortens(before: Zone, after: Zone, cut: Shortening, question: Question) {
+  require adds(before, after, cut)
+
+  spec was = rulings.is_exempt(question, before.exemptions, before.shortenings)
+  spec now = rulings.is_exempt(question, after.exemptions, after.shortenings)
+  claim if now { was }
+  claim if question.today <= cut.through or is_for_others(cut, question) { now == was }
+
+  cut_bounds_the_end(before, after, cut, question.today)
+}
+
+proof fn ends_no_later(
+  before: Zone,
+  after: Zone,
+  cut: Shortening,
+  question: Question,
+  was: Int,
+  now: Int,
+) {
+  require adds(before, after, cut)
+  require rulings.is_exempt_through(question, before.exemptions, before.shortenings, was)
+  require rulings.is_exempt_through(question, after.exemptions, after.shortenings, now)
+
+  claim now <= was
+  claim if is_for_others(cut, question) { now == was }
+
+  cut_bounds_the_end(before, after, cut, question.today)
+}
+
+proof fn cut_bounds_the_end(before: Zone, after: Zone, cut: Shortening, today: Int) {
+  require adds(before, after, cut)
+
+  claim every exemption: Exemption, last: Int {
+    exemption.lasts(last, today, after.shortenings)
+      == (exemption.lasts(last, today, before.shortenings) and exemption.lasts(last, today, [cut]))
+  }
+}
+
 // Whether two zones differ only in what's dated after the day.
 spec fn agree_through(a: Zone, b: Zone, today: Int) -> Bool {
   same_readings = a.advisor.gauges.size == b.advisor.gauges.size
@@ -258,7 +350,8 @@ spec fn agree_through(a: Zone, b: Zone, today: Int) -> Bool {
     and same_shortenings
 }
 
-// Nothing dated later changes a day's stages, whether a use is banned on it, or its recovery.
+// Nothing dated later changes a day's stages, whether a use is banned on it, the last day that's
+// given for an exemption, or its recovery.
 pub proof fn later_events_change_nothing(
   a: Zone,
   b: Zone,
@@ -270,6 +363,10 @@ pub proof fn later_events_change_nothing(
 
   claim a.status(date) == b.status(date)
   claim (a.rule_on(use, holder, date) is :banned) == (b.rule_on(use, holder, date) is :banned)
+  claim if a.rule_on(use, holder, date) is :exempt(last) {
+    b.rule_on(use, holder, date) is :exempt(other) and last.day_number() == other.day_number()
+  }
+
   claim a.done_on(date.day_number()) == b.done_on(date.day_number())
   claim every stage: Stage {
     a.advisor.is_paused(stage, date.day_number()) == b.advisor.is_paused(stage, date.day_number())
@@ -278,7 +375,12 @@ pub proof fn later_events_change_nothing(
   same_spells(a, b, date.day_number())
   same_recovery(a, b, date.day_number())
   same_enforcement(a, b, date.day_number())
-  same_exemption(a, b, Question { use, holder, today: date.day_number() })
+  spec question = Question { use, holder, today: date.day_number() }
+  same_exemption(a, b, question)
+  if a.rule_on(use, holder, date) is :exempt(last)
+      and b.rule_on(use, holder, date) is :exempt(other) {
+    same_last_day(a, b, question, last.day_number(), other.day_number())
+  }
 }
 
 proof fn same_exemption(a: Zone, b: Zone, question: Question) {
@@ -286,6 +388,19 @@ proof fn same_exemption(a: Zone, b: Zone, question: Question) {
 
   claim rulings.is_exempt(question, a.exemptions, a.shortenings)
     == rulings.is_exempt(question, b.exemptions, b.shortenings)
+}
+
+proof fn same_last_day(a: Zone, b: Zone, question: Question, last: Int, other: Int) {
+  require agree_through(a, b, question.today)
+  require rulings.is_exempt_through(question, a.exemptions, a.shortenings, last)
+  require rulings.is_exempt_through(question, b.exemptions, b.shortenings, other)
+
+  claim last == other
+
+  prove every exemption: Exemption, day: Int {
+    exemption.lasts(day, question.today, a.shortenings)
+      == exemption.lasts(day, question.today, b.shortenings)
+  }
 }
 
 proof fn same_enforcement(a: Zone, b: Zone, today: Int) {
