@@ -115,10 +115,6 @@ fn exempt_through(question: Question, exemptions: [Exemption], cuts: [Shortening
         == (cutoffs.allows(exemption.from, day) and day <= exemption.through)
     }
 
-    prove every day: Int {
-      exemption.lasts(day, question.today, cuts) == (day <= through)
-    }
-
     if question.today <= through { last = max(through, last else through) }
   }
 

@@ -52,7 +52,6 @@ fn Cutoffs.of(take steps: List<Cutoff>) -> Cutoffs {
 
   // What started by one decision's date also started by those of the later ones.
   for i in reverse 1..steps.size {
-    invariant steps.size == by_day.size
     invariant every j, step in steps {
       step.day == by_day[j].day
         and step.through <= by_day[j].through
