@@ -66,8 +66,15 @@ up to three decimal places.
     2027-06-06 declare north watch
     2027-06-07 notice north watch
     2027-06-10 exempt north lawns through 2027-07-31 for bowling-club
+    2027-06-20 shorten north lawns through 2027-06-25 for bowling-club
 
 An exemption with no `for` is for everyone in its zone. Declaring `normal` lifts every ban.
+
+`shorten` records a decision to end exemptions early. It applies to each one with the same zone, use
+and holder whose own line's dates include the date of the decision. With no `for`, it applies only to
+those with no `for`. Each then ends on the earliest last day that it's been given, which `status` shows
+from the date of the decision on. Any other exemption still applies, including one that starts later.
+The line is a mistake if its last day is before its own date, or if it applies to no exemption.
 
 ## The rules
 - **Triggers.** A source has a trigger for each stage. It holds on a day when storage is read below
@@ -140,7 +147,7 @@ fn main() {
 ```
 
 A `Zone` (src/zones.stet) also has `rule_on` for a use, `sources` for its triggers, `easing`,
-`history` and `gaps`.
+`history` and `gaps`. A `shorten` line is the event `:shortening(zone, use, through, holder)`.
 
 ## What's proved, and what's only tested
 The proofs run from a plan's `Draft` and a list of `Event`s to a zone's answers. They cover calls that
@@ -151,10 +158,11 @@ that compare two days, or two kinds of answer, are in [src/proved.stet](src/prov
 - A plan that's accepted has its draft's periods, stages, zones, seasons, thresholds and allowances.
   A use is banned from the mildest stage that lists it.
 - Each zone gets the readings and allowances of the sources that serve it, and its own declarations,
-  notices and exemptions, and no others. Of two readings or declarations for a day, the later in the
-  list stands.
-- A replay is refused exactly when an event names something that the plan lacks, an exemption ends
-  before it starts, or a notice is stricter than that day's declared stage. It points to such an event.
+  notices, exemptions and shortenings, and no others. Of two readings or declarations for a day, the
+  later in the list stands.
+- A replay is refused exactly when an event names something that the plan lacks, an exemption or a
+  shortening has a last day before its own date, a shortening applies to no exemption, or a notice is
+  stricter than that day's declared stage. It points to such an event.
 - A reading is judged by the season that started most recently, as of its own date. It's clear of a
   stage exactly when it's at or above the thresholds of that stage and every stricter one.
 
@@ -181,6 +189,10 @@ that compare two days, or two kinds of answer, are in [src/proved.stet](src/prov
   since that notice. A use is ruled banned exactly when its stage is enforceable, and no exemption
   covers that holder, use and day.
 - A use that isn't banned gets the right reason, with its days of notice left or its exemption's end.
+- An exemption ends on the earliest of its own last day and those of the shortenings that apply to it
+  and have been decided by the day that's asked about.
+- A shortening never makes an exemption last longer, allows a banned use, or takes an exemption away
+  before the new last day is out. It changes no exemption of another holder or use, and no stage.
 - Each trigger is listed with that day's threshold, just the days that it has held or been clear, and
   whether its source is excused.
 - The history gives each day the stages of that day's status, in order, and lists only changes.
@@ -193,7 +205,7 @@ that compare two days, or two kinds of answer, are in [src/proved.stet](src/prov
 - The storage that's worked out for a source, for each day that's left, is the least that's clear.
   Gathering each source's needs into the zone's answer is only tested.
 - Nothing in a zone's record that's dated later changes a day's stages, which uses are banned, its
-  recovery days done or whether it's paused.
+  recovery days done, whether it's paused, or the last day that it shows for an exemption.
 
 **Only tested**
 - Reading the plan's JSON and the events' lines, and which plans are accepted or refused.
@@ -204,8 +216,9 @@ that compare two days, or two kinds of answer, are in [src/proved.stet](src/prov
 
 Tests compare each day's stages, rulings, triggers, recovery and gaps with a separate model over
 generated droughts. Those have three zones that share sources, different seasons and allowances, runs
-of missing readings, exemptions and same-day corrections. They also check that what easing is said to
-need is enough, and that nothing less will do. A script replays a century of daily readings from 20
-sources into 50 zones, which takes about half a second and 170 MB, and then with many of them missing.
-Another limits the time for centuries of declarations and notices. The time also grows with the days
-from the first event to the date, and with the plan's periods and allowances.
+of missing readings, exemptions, shortenings and same-day corrections. They also check that what easing
+is said to need is enough, and that nothing less will do. A script replays a century of daily readings
+from 20 sources into 50 zones, which takes about half a second and 170 MB, and then with many of them
+missing. Others limit the time for centuries of declarations and notices, and of exemptions and
+shortenings. The time also grows with the days from the first event to the date, and with the plan's
+periods and allowances.
