@@ -150,13 +150,14 @@ A `Zone` (src/zones.stet) also has `rule_on` for a use, `sources` for its trigge
 `history` and `gaps`. A `shorten` line is the event `:shortening(zone, use, through, holder)`.
 
 ## What's proved, and what's only tested
-The proofs run from a plan's `Draft` and a list of `Event`s to a zone's answers. They cover calls that
-return, and don't rule out a panic: some indexes and sums are checked as the program runs. The rules
-that compare two days, or two kinds of answer, are in [src/proved.stet](src/proved.stet).
+The proofs cover the library, from a plan and events that have already been read to a zone's answers.
+They don't cover reading files or printing reports. Nor do they rule out a crash or a slow answer: some
+indexes and sums are only checked as the program runs. The rules that compare two days, or two kinds of
+answer, are in [src/proved.stet](src/proved.stet).
 
 **Proved of the plan and the events**
-- A plan that's accepted has its draft's periods, stages, zones, seasons, thresholds and allowances.
-  A use is banned from the mildest stage that lists it.
+- A plan that's accepted keeps the periods, stages, zones, seasons, thresholds and allowances that it
+  was given. A use is banned from the mildest stage that lists it.
 - Each zone gets the readings and allowances of the sources that serve it, and its own declarations,
   notices, exemptions and shortenings, and no others. Of two readings or declarations for a day, the
   later in the list stands.
@@ -166,50 +167,59 @@ that compare two days, or two kinds of answer, are in [src/proved.stet](src/prov
 - A reading is judged by the season that started most recently, as of its own date. It's clear of a
   stage exactly when it's at or above the thresholds of that stage and every stricter one.
 
-**Proved of a zone's answers**
+**Proved of stages**
 - The storage stage rises to the strictest stage whose trigger has held for the trigger period, that
   day and no sooner. A missing reading pauses that count, and a clear one restarts it.
-- It falls by one stage exactly when a recovery period of its own is complete, of counted days with
-  only paused days between them.
+- The storage stage falls, by one stage, exactly when a full recovery period has counted since it last
+  changed, with only paused days in between.
+- The declared stage changes only by a declaration, on its date.
+- The recommendation is the stricter of the storage stage and the declared stage. While the declared
+  stage's own recovery period is complete, the stage below it takes its place in that comparison.
+- When the council lowers its stage, the recommendation follows at once, as far as the storage stage.
+- On any other day, the recommendation falls by one stage at most, and only after a full recovery
+  period. The stage that it leaves, or a stricter one, has by then been recommended for at least
+  `recovery_days`. Rule 2 of NOTES.md says exactly when it falls.
+- The history gives each day the stages of that day's status, in order, and lists only changes.
+
+**Proved of recovery and missing readings**
 - A source is excused, and a day counts, pauses or restarts recovery, exactly as the rules above say.
-  With no allowances, no day is paused, and a count is of clear days in a row.
-- After a low reading, or a gap that outgrows its allowance, recovery takes a full period of days on
-  which every source was read.
+  With no allowances, no day is paused, so recovery takes clear days in a row.
+- After a reading that's too low to leave the stage, or a gap that outgrows its allowance, recovery
+  takes a full period of days on which every source was read.
 - A day with a missing reading adds to no count. The recommendation doesn't fall on one, unless the
   council lowers its stage. A paused day keeps advice to ease, unless the council changes its stage.
-- The declared stage changes only by a declaration, on its date.
-- The recommendation is the stricter of the storage stage and the declared stage, where the declared
-  one counts as a stage milder while its own recovery period stands complete.
-- Unless the council lowers its stage that day, the recommendation falls by one stage at most. The
-  stage that it leaves, or a stricter one, has then been recommended for a full recovery period, and
-  as many days have counted, with only paused days between them. Rule 2 of NOTES.md says exactly when
-  it falls.
-- When the council lowers its stage, the recommendation follows at once, as far as the storage stage.
+- Each trigger is listed with that day's threshold, the number of days that it has held or been clear,
+  and whether its source is excused.
+- The recovery days that are shown as done are the stage's count, up to the recovery period. If storage
+  and the council are both at that stage, it's the count of the one that reached it later. No days are
+  left exactly when easing is recommended.
+- Recovery is shown as paused exactly when the day is paused. Each excused source is then listed in
+  order, with the first day on which it wouldn't be excused.
+- The storage that a source is said to need, on each day that's left, is the least that's clear.
+  Gathering each source's needs into the zone's answer is only tested.
+- `gaps` lists exactly the runs of unread days that are longer than their allowances, in order, from the
+  zone's first reading on. `lost` is the recovery days done on the day before the run outgrew its allowance.
+
+**Proved of bans and exemptions**
 - A stage is enforceable exactly when it was announced, the notice has run, and it has stayed declared
   since that notice. A use is ruled banned exactly when its stage is enforceable, and no exemption
-  covers that holder, use and day.
-- A use that isn't banned gets the right reason, with its days of notice left or its exemption's end.
-- An exemption ends on the earliest of its own last day and those of the shortenings that apply to it
-  and have been decided by the day that's asked about.
+  covers that holder, use and day. A holder's name has to match exactly, even in characters that can't
+  be seen.
+- A use that isn't banned gets the right reason, with its days of notice left or its exemption's last
+  day. If several exemptions cover it, the latest of their last days is given.
+- An exemption's last day is the earliest of its own and those of the shortenings that apply to it.
+  A shortening counts from the date of its decision.
 - A shortening never makes an exemption last longer, allows a banned use, or takes an exemption away
   before the new last day is out. It changes no exemption of another holder or use, and no stage.
-- Each trigger is listed with that day's threshold, just the days that it has held or been clear, and
-  whether its source is excused.
-- The history gives each day the stages of that day's status, in order, and lists only changes.
-- Easing counts as done just the stage's count since storage or the council last moved to it, up to
-  the recovery period. It has no days left exactly when the step is recommended.
-- Easing is paused exactly when the day is, and then lists each excused source in order, with the
-  first day on which it wouldn't be excused.
-- The gaps are exactly the unread runs that are longer than their allowances, in order. Each has lost
-  the days that easing counted as done on the day before it outgrew its allowance.
-- The storage that's worked out for a source, for each day that's left, is the least that's clear.
-  Gathering each source's needs into the zone's answer is only tested.
-- Nothing in a zone's record that's dated later changes a day's stages, which uses are banned, its
-  recovery days done, whether it's paused, or the last day that it shows for an exemption.
+
+**Proved of later events**
+- No event that's dated after a day changes that day's stages, its banned uses, its recovery days done,
+  whether it's paused, or the last day that it shows for an exemption. But a faulty event stops the
+  whole replay, whatever its date, and then no day has an answer.
 
 **Only tested**
 - Reading the plan's JSON and the events' lines, and which plans are accepted or refused.
-- The reason that's given for a refused event.
+- The reason, the file and the line that are given for a refused event.
 - The latest reading that `Zone.sources` lists.
 - That nothing dated later changes a day's triggers, due dates or gaps.
 - The printed reports, today's date and the exit codes.
