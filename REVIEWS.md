@@ -84,3 +84,46 @@ Each of these was seen, and could hurt a user, but breaks no written rule.
 7. **One faulty event stops every report,** even a notice that's mistyped as 2072, or one for another zone.
 8. **Ruling on every holder through the library is slow.** With an exemption for each holder and half of
    them shortened, one `Zone.rule_on` for each takes 1 s in all for 10,000 holders, and 35 s for 50,000.
+
+## 2027-01-08, a second review, of commit 487f952
+No new bug was found. The code hasn't changed since the review above, so its two bugs are still open.
+
+### What was tried
+- What `status` says will happen, followed forward in 4,000 generated droughts. Readings of just what
+  `needs` asks eased the zone on the `earliest` day and no sooner, and one that was 0.001 lower didn't.
+  Each ban began on its `banned from` day, and the count restarted on the first `due` day. Later events
+  changed nothing in `status` or `gaps`.
+- 1,728 plans with one value removed or replaced by an odd one, and 20,000 runs with damaged bytes in the
+  plan or the events. None crashed, and each of the 1,728 that was accepted was a sound plan.
+- A century as 36,500 daily files, slow and named pipes, odd file names, empty and repeated options, a
+  report piped back in, and names such as `for`, `through`, `none`, `#1` and `芝生`.
+- Times for 2,000 zones, 300 sources in one zone, a 90-day trigger, a 365-day recovery, unread weekends,
+  readings dated in the year 27, and 200,000 shortened exemptions. The slowest report took 6 s. The most
+  memory was 731 MB, for 3.3 million readings.
+- Changing a plan that already has a record, and asking the library about every day in turn.
+
+### For the owner to decide
+Each of these was seen, and could hurt a user, but follows the written rules. They use the demo's plan.
+The first three arise because a plan has no dates, so a change to it applies to the whole past.
+README.md doesn't warn of that.
+1. **A ban that's added to the plan is enforced at once, and for past days, with no new notice.** Add
+   `gardens` to warning's bans, and the demo's `status` for June 23 goes from `allowed` to `BANNED`, on
+   the strength of the notice of June 14.
+2. **Adding a source to a zone brings back a drought that ended years ago.** Read millbrook at 10 on July
+   1 and 2, 2020, and at 90 every day since, and harbor is `normal` on 2027-06-03. Add highland to harbor,
+   read at 90 from 2027-06-01, and `emergency` is recommended, beside `clear 2,527 days`. It takes until
+   June 21 to get back to `normal`.
+3. **Retiring a source rewrites the history.** Take highland out of north, and the demo's storage stage
+   is `normal` all June. Take it out of the plan too, and its old readings stop every report.
+4. **Easing can be recommended on the eve of a stricter season, and reversed two days later.** Read
+   millbrook at 90, and highland at 58 from March 1 and at 65 from March 25. North's recommendation is
+   `normal` on March 31 and `watch` on April 2. SPEC.md's aim is to avoid such quick reversals.
+5. **Sources that are low on alternate days never tighten their zone.** With highland at 69 and millbrook
+   at 50 on even days, and at 70 and 49 on odd days, a trigger holds every day, and north is `always normal`.
+6. **A declaration with a mistyped year is ignored without warning.** With `2072-06-30 declare north
+   normal` added to the demo, lawns are still `BANNED` on 2027-07-05.
+7. **Two files that disagree are settled by their order, without warning.** If one declares `watch` and
+   the other `warning` for the same zone and day, swapping the arguments changes the declared stage.
+   Likewise, `--zone north --zone harbor` reports on harbor alone.
+8. **Asking the library for every day's status is slow.** With a century of readings, `Zone.status` for
+   each day of one zone takes 30 s in all. `history` gives the stages for 50 zones in 0.4 s.
