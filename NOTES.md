@@ -1,10 +1,7 @@
 # Notes
 
 ## Open questions for the owner
-1. **Should `status` for a day before a `shorten` line's date show the new last day?** It doesn't. The
-   ticket says that `status` shows the new last day, but rule 7 says that nothing dated later changes a
-   day's answer. So the new last day is shown from the date of the decision on. Which uses are allowed
-   is the same either way.
+None.
 
 ## Rules that must always hold
 1. Easing is recommended one stage at a time. The storage stage never falls by more than one stage in
@@ -76,6 +73,7 @@
   character is refused, in a line of events or in `--holder`.
 - A shortening applies to an exemption that's granted on the day of the decision, whichever is listed
   first. It's accepted for one that an earlier shortening has already ended, if its own line still runs.
+- For a day before a `shorten` line's date, `status` shows the exemption's old last day.
 - A line of events is refused if it has another kind of line break inside it, such as a lone CR.
 - A stricter stage's threshold may equal a milder one's, but can't be above it.
 - A season that starts on February 29 starts on March 1 in other years.
