@@ -666,3 +666,37 @@ test "a shortening that falls between two exemptions is refused" with scenarios 
       == refused(1, "events:8: {stray_message}")
   })
 }
+
+test "an invisible character in a line's holder is refused" with scenarios {
+  hidden = each("\u{200b}", "\u{feff}", "\u{2060}", "\u{200c}", "\u{ad}")
+  with_bans(["{each(club_lawns, club_lawns_cut)}{hidden}"], () => {
+    expect run_command("status plan events --on 2027-06-23 --holder club")
+      == refused(1, "events:6: the holder has a hidden space or a control character in it")
+  })
+}
+
+test "an invisible character in --holder is refused" with scenarios {
+  with_bans([club_lawns], () => {
+    result = run_command("status plan events --on 2027-06-23 --holder cl\u{ad}ub")
+    expect result.exit_code == 2 and result.stdout == ""
+    expect result.stderr.contains("--holder") and result.stderr.contains("must be a single word")
+  })
+}
+
+test "an invisible character in a plan's name is refused" with scenarios {
+  with_bans([], () => {
+    write_file("plan", two_zone_plan.replace("south", "sou\u{2060}th"))
+    write_file("events", "2027-06-01 reading lake 40\n")
+    expect run_command("history plan events --through 2027-06-23")
+      == refused(1, "plan: zones: \"sou\u{2060}th\" isn't a single word")
+  })
+}
+
+test "a file may start with a byte order mark, and a holder may have an accent" with scenarios {
+  with_bans([], () => {
+    write_file("plan", "\u{feff}{two_zone_plan}")
+    write_file("marked", "\u{feff}{club_lawns.replace("club", "café")}\n")
+    expect printed("status plan events marked --on 2027-06-10 --zone north --holder café")
+      == club_page("north", 10, through("07-31"), "BANNED").replace("club", "café")
+  })
+}
