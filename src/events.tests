@@ -1,3 +1,5 @@
+import ./samples { invisible_chars }
+
 const june_1 = time.Date { year: 2027, month: 6, day: 1 }
 const june_9 = time.Date { year: 2027, month: 6, day: 9 }
 
@@ -55,6 +57,15 @@ test "a holder may be in any script, but has no space or control character" {
   expect kind_of(
     "{line} {holder}{each("\u{a0}", "\u{3000}", "\u{200e}", "\u{1a}")}"
   ) fails :bad_holder
+}
+
+test "no line's holder has an invisible character, anywhere in it" {
+  line = "{each("exempt", "shorten")} north lawns through 2027-06-09 for"
+  for char in invisible_chars() {
+    for holder in ["{char}", "{char}club", "cl{char}ub", "club{char}"] {
+      expect kind_of("{line} {holder}") fails :bad_holder
+    }
+  }
 }
 
 // Unicode's line endings. An editor may show any of them as the end of a line.

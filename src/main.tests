@@ -1,5 +1,6 @@
 // These tests run the real main on a simulated machine.
 import server/scenarios { CommandResult, run_command, start_command, write_file }
+import ./samples { invisible_chars }
 
 const demo_plan: [u8] = embed "../demo/plan.json"
 const demo_readings: [u8] = embed "../demo/readings.txt"
@@ -681,6 +682,10 @@ test "an invisible character in --holder is refused" with scenarios {
     expect result.exit_code == 2 and result.stdout == ""
     expect result.stderr.contains("--holder") and result.stderr.contains("must be a single word")
   })
+}
+
+test "--holder can't hold any invisible character" {
+  for char in invisible_chars() { expect Holder.of("club{char}") is none }
 }
 
 test "an invisible character in a plan's name is refused" with scenarios {

@@ -1,4 +1,5 @@
 import time
+import ./samples { invisible_chars }
 
 const demo: [u8] = embed "../demo/plan.json"
 
@@ -40,6 +41,13 @@ test refusal {
   `25`, `37.501`                         => "source millbrook, season 01-01: the threshold for emergency is above that of a milder stage"
   `37.5`, `50`                           => "accepted"
   `"notice_days": 2`, `"notice_days": 0` => "accepted"
+}
+
+test "no stage, use, source or zone has an invisible character in its name" {
+  name = each("warning", "gardens", "millbrook", "harbor")
+  for char in invisible_chars() {
+    expect refusal(name, "{name}{char}").ends_with("isn't a single word")
+  }
 }
 
 test "a value that's out of range, or a misspelled field, is named" {

@@ -18,3 +18,19 @@ pub fn gauge_of(days: Str, allowance: Allowance = 0) -> Gauge {
 
   gauge
 }
+
+// Unicode's default-ignorable characters, as the owner listed them.
+const ignorable = "00AD 034F 061C 115F-1160 17B4-17B5 180B-180F 200B-200F 202A-202E 2060-206F 3164 "
+  + "FE00-FE0F FEFF FFA0 FFF0-FFF8 1BCA0-1BCA3 1D173-1D17A E0000-E0FFF"
+
+pub fn invisible_chars() -> List<Char> {
+  var chars = List<Char>()
+  for range in ignorable.words() {
+    ends = range.split('-').map(digits => digits.parse_digits(16) else panic("it's hexadecimal"))
+    for code in ends[0]..=ends[ends.size - 1] {
+      chars.push(Char.of(u32(code)) else panic("it's a character"))
+    }
+  }
+
+  chars
+}
