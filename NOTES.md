@@ -36,6 +36,8 @@ None.
    included. A source that's never been read isn't excused.
 10. Shortening never makes an exemption last longer, and never allows a use that would have been banned.
 11. Shortening changes no exemption of another holder, use or zone, and no stage.
+12. No holder with an invisible character, which is one of Unicode's default-ignorable ones, is accepted
+    in a line or an option.
 
 ## Other rules
 - To leave a stage, the triggers for that stage and every stricter one have to be clear, at every

@@ -44,7 +44,8 @@ Without a date, a report is for today in the local time zone. The command exits 
 in the plan or the events, 2 for a wrong option or an unreadable file, and 3 if output was lost.
 
 ## The plan
-A plan is a JSON file, like [demo/plan.json](demo/plan.json). Each name in it is one word.
+A plan is a JSON file, like [demo/plan.json](demo/plan.json). Each name in it is one word, with no
+invisible character. Those are Unicode's default-ignorable ones, such as a zero-width space or a soft hyphen.
 
 | Field | Meaning |
 |-|-|
@@ -69,6 +70,9 @@ up to three decimal places.
     2027-06-20 shorten north lawns through 2027-06-25 for bowling-club
 
 An exemption with no `for` is for everyone in its zone. Declaring `normal` lifts every ban.
+
+A holder is one word. One with a hidden space, a control character or an invisible character is refused,
+in a line or in `--holder`. A file may still start with a byte order mark.
 
 `shorten` records a decision to end exemptions early. It applies to each one with the same zone, use
 and holder whose own line's dates include the date of the decision. With no `for`, it applies only to
@@ -203,8 +207,7 @@ answer, are in [src/proved.stet](src/proved.stet).
 **Proved of bans and exemptions**
 - A stage is enforceable exactly when it was announced, the notice has run, and it has stayed declared
   since that notice. A use is ruled banned exactly when its stage is enforceable, and no exemption
-  covers that holder, use and day. A holder's name has to match exactly, even in characters that can't
-  be seen.
+  covers that holder, use and day. A holder's name has to match exactly.
 - A use that isn't banned gets the right reason, with its days of notice left or its exemption's last
   day. If several exemptions cover it, the latest of their last days is given.
 - An exemption's last day is the earliest of its own and those of the shortenings that apply to it.
@@ -219,6 +222,7 @@ answer, are in [src/proved.stet](src/proved.stet).
 
 **Only tested**
 - Reading the plan's JSON and the events' lines, and which plans are accepted or refused.
+- Which characters a name may have. A test tries every one in Unicode.
 - The reason, the file and the line that are given for a refused event.
 - The latest reading that `Zone.sources` lists.
 - That nothing dated later changes a day's triggers, due dates or gaps.
