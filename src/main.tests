@@ -705,3 +705,31 @@ test "a file may start with a byte order mark, and a holder may have an accent" 
       == club_page("north", 10, through("07-31"), "BANNED").replace("club", "café")
   })
 }
+
+const unnamed = " (not yet named in any exemption in this zone)"
+
+test "a mistyped holder is pointed out, even beside an exemption for everyone" with scenarios {
+  with_bans([club_lawns, "2027-06-10 exempt north pools through 2027-06-30"], () => {
+    expect printed("status plan events --on 2027-06-23 --zone north --holder Club")
+      == club_page("north", 23, "BANNED", through("06-30")).replace("club", "Club{unnamed}")
+  })
+}
+
+test "a holder whose accent is typed another way is pointed out" with scenarios {
+  with_bans([club_lawns.replace("club", "caf\u{e9}")], () => {
+    expect printed("status plan events --on 2027-06-23 --zone north --holder cafe\u{301}")
+      == club_page("north", 23, "BANNED", "BANNED").replace("club", "cafe\u{301}{unnamed}")
+  })
+}
+
+test "an ended exemption names its holder, and a later one doesn't yet" with scenarios {
+  lines: [Str] = [
+    "2027-06-10 exempt north lawns through 2027-06-12 for club",
+    "2027-06-24 exempt south lawns through 2027-07-31 for club",
+  ]
+  with_bans(lines, () => {
+    north = club_page("north", 23, "BANNED", "BANNED")
+    south = club_page("south", 23, "BANNED", "BANNED").replace("club", "club{unnamed}")
+    expect club_status(23, "") == "{north}\n{south}"
+  })
+}
