@@ -733,3 +733,40 @@ test "an ended exemption names its holder, and a later one doesn't yet" with sce
     expect club_status(23, "") == "{north}\n{south}"
   })
 }
+
+type JuneDay = Int where 20 <= it <= 23
+type ZoneName = north | south
+type UseName = lawns | pools
+
+table Grantee  | suffix: Str {
+  everyone     | ""
+  club         | " for club"
+  capital_club | " for Club"
+}
+
+data Granted { zone: ZoneName, use: UseName, to: Grantee, from: JuneDay, lasts: Bool, is_cut: Bool }
+
+fn Granted.lines(self) -> Text {
+  date = "2027-06-{@from}"
+  last = if @lasts { "2027-07-31" } else { date }
+  grant = "{date} exempt {@zone.name} {@use.name} through {last}{@to.suffix}\n"
+  cut = "{date} shorten {@zone.name} {@use.name} through {date}{@to.suffix}\n"
+  if @is_cut { cut + grant } else { grant }
+}
+
+test "a heading has its note exactly when the zone hasn't named the holder by that day" (
+  grants: List<Granted>,
+  june: JuneDay,
+) with scenarios {
+  with_bans([grants.map(grant => grant.lines()).join("")], () => {
+    page = club_status(june, "")
+    headings = page.lines().filter(line => line.starts_with("Uses"))
+    for index, zone in ZoneName.all {
+      is_named =
+        grants.any(grant => grant.zone == zone and grant.to is :club and grant.from <= june)
+      expect headings[index] == "Uses for club{if is_named { "" } else { unnamed }}"
+    }
+
+    expect printed("status plan events --on 2027-06-{june}").count("\nUses\n") == 2
+  })
+}
