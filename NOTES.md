@@ -38,6 +38,8 @@ None.
 11. Shortening changes no exemption of another holder, use or zone, and no stage.
 12. No holder with an invisible character, which is one of Unicode's default-ignorable ones, is accepted
     in a line or an option.
+13. A holder's heading has its note exactly when no exemption in that zone has named them by that day.
+    One that has ended still names its holder, and one with no `for` names nobody.
 
 ## Other rules
 - To leave a stage, the triggers for that stage and every stricter one have to be clear, at every
@@ -70,9 +72,7 @@ None.
   starts after that day.
 - A notice of a milder stage than the declared one announces just the milder bans, and lifts none.
 - While a stricter stage waits for its notice, the bans that were enforceable stay so.
-- An exemption runs from its own date through its last, across changes of stage. A holder is one
-  word, and is matched exactly, including its case. A holder with any kind of space or control
-  character is refused, in a line of events or in `--holder`.
+- An exemption runs from its own date through its last, across changes of stage.
 - A shortening applies to an exemption that's granted on the day of the decision, whichever is listed
   first. It's accepted for one that an earlier shortening has already ended, if its own line still runs.
 - For a day before a `shorten` line's date, `status` shows the exemption's old last day.

@@ -74,6 +74,15 @@ An exemption with no `for` is for everyone in its zone. Declaring `normal` lifts
 A holder is one word. One with a hidden space, a control character or an invisible character is refused,
 in a line or in `--holder`. A file may still start with a byte order mark.
 
+**Holders are matched exactly.** `Bowling-club` isn't `bowling-club`, and `café` with é as one character
+isn't `café` with an e and a separate accent, though they look alike. A mistyped holder gets the public's
+rulings, so may be told `BANNED`. As a hint, if no `exempt` line for the zone, dated on or before the
+report's day, names the holder, the heading in `status` is:
+
+    Uses for Bowling-club (not yet named in any exemption in this zone)
+
+An exemption that has ended still names its holder. One with no `for` names nobody.
+
 `shorten` records a decision to end exemptions early. It applies to each one with the same zone, use
 and holder whose own line's dates include the date of the decision. With no `for`, it applies only to
 those with no `for`. Each then ends on the earliest last day that it's been given, which `status` shows
@@ -150,8 +159,9 @@ fn main() {
 }
 ```
 
-A `Zone` (src/zones.stet) also has `rule_on` for a use, `sources` for its triggers, `easing`,
-`history` and `gaps`. A `shorten` line is the event `:shortening(zone, use, through, holder)`.
+A `Zone` (src/zones.stet) also has `rule_on` for a use, `has_named` for a holder, `sources` for its
+triggers, `easing`, `history` and `gaps`. A `shorten` line is the event
+`:shortening(zone, use, through, holder)`.
 
 ## What's proved, and what's only tested
 The proofs cover the library, from a plan and events that have already been read to a zone's answers.

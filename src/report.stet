@@ -10,10 +10,9 @@ import ./zones { SourceStatus, Status, Trigger, Zone }
 pub fn status(plan: Plan, name: Str, zone: Zone, holder: Text?, date: time.Date) -> Text {
   uses: List<List<Text>> =
     plan.uses.map(use => [use.name, ruling_text(zone.rule_on(use, holder, date), date)])
-  audience = holder.map(who => "Uses for {who}") else "Uses"
   var sections: List<Text> = [
     section("Zone {name} on {date}", stage_rows(plan, zone.status(date))),
-    section(audience, uses),
+    section(uses_title(zone, holder, date), uses),
     section("Triggers", zone.sources(date).flat_map(source => trigger_rows(plan, source, date))),
   ]
 
@@ -64,6 +63,14 @@ fn stage_rows(plan: Plan, status: Status) -> List<List<Text>> {
     ["declared", plan.stages[status.declared]],
     ["enforceable", plan.stages[status.enforceable]],
   ]
+}
+
+fn uses_title(zone: Zone, holder: Text?, date: time.Date) -> Text {
+  match holder {
+    some(who) if zone.has_named(who, date) => "Uses for {who}"
+    some(who) => "Uses for {who} (not yet named in any exemption in this zone)"
+    none => "Uses"
+  }
 }
 
 fn ruling_text(ruling: Ruling, today: time.Date) -> Text {

@@ -215,6 +215,12 @@ pub fn Zone.rule_on(self, use: Use, holder: Text?, date: time.Date) -> Ruling {
   rulings.rule_on(question, @council, @exemptions, @shortenings, @advisor.periods.notice_days)
 }
 
+// Whether any exemption so far has named the holder, even one that has since ended.
+pub fn Zone.has_named(self, holder: Str, date: time.Date) -> Bool {
+  today = date.day_number()
+  @exemptions.any(exemption => exemption.holder == holder and exemption.from <= today)
+}
+
 // The recovery days that are done toward the next step of easing, or 0 if there's nothing to ease.
 pub spec fn Zone.done_on(self, today: Int) -> Int {
   spell = easing.spell_to_leave(@advisor.spell_on(today), @council.spell_on(today))
