@@ -24,7 +24,8 @@ None.
 4. Once a trigger has held long enough, its stage is recommended that day, however big the jump. The
    storage stage rises no sooner, and for no other reason.
 5. Nobody is held to a ban that hasn't been both declared and announced, with the full notice, or
-   to one that has been lifted. Every other declared ban is enforceable.
+   to one that has been lifted. Every other declared ban is enforceable. This goes by the plan that's
+   given, which has no dates: a notice announces whatever that plan bans at its stage.
 6. An exemption covers its holder, its use and its dates, and nothing else. Its last day is the
    earliest of its own and those of the shortenings that apply to it. One *applies* if it has the same
    zone, use and holder, or neither has a holder, and the exemption's own line includes its date.

@@ -109,8 +109,43 @@ The line is a mistake if its last day is before its own date, or if it applies t
   as the storage stage.
 - **Enforcement.** A ban is enforceable `notice_days` after a notice of its stage or a stricter one,
   if it has stayed declared since. It ends on the day it's lifted, and needs a new notice to return.
+  A notice names a stage, and not its uses, so **this promise of notice holds only while the plan is
+  unchanged.** See [Changing the plan](#changing-the-plan).
 
 [NOTES.md](NOTES.md) has the finer points.
+
+## Changing the plan
+**A plan has no dates, so editing it rewrites the past, with no warning.** The whole record is replayed
+as if the edited plan had always applied.
+- **A ban that's added gets no new notice.** Add `gardens` to warning's bans in the demo, and it's
+  `BANNED` at once, and back to June 16, under the old notice.
+- **Adding a source to a zone can bring back an emergency that ended years ago.** The days before the
+  source was first read become missing readings, so the zone never recovered.
+- **Removing a source erases the storage stages that it caused.** Take highland out of north, and its
+  storage stage was `normal` all June.
+
+So bring in a changed plan as a new file, with a record of its own:
+1. Keep the old plan and its record. Only they give the right answers for days before the switch.
+2. Copy the record for the new plan. Keep every `declare`, `exempt` and `shorten` line whose zone, stage
+   and use are still in the plan, so that declared stages and exemptions carry on.
+3. If any stage bans more than it did, leave out every old `notice` line. Announce the new bans, and
+   enter a new notice for each zone that has a stage declared.
+4. If a zone gains a source, leave out the readings of droughts that are over. Start from the latest day
+   on which every zone's storage stage was `normal`, and no trigger held. Starting later could forget a
+   drought that's still going on. Recovery from that one counts only once the new source is read.
+5. If a source leaves the plan, leave out its readings, which would be refused.
+6. Compare `status` under the two plans, and then switch. If there are new notices, wait until their
+   `notice_days` have run, since the new record enforces no ban until then, not even an old one.
+   Meanwhile, go by the old plan, and enter new events in both records.
+
+For example, [demo/new-plan.json](demo/new-plan.json) adds `gardens` to warning's bans, and
+[demo/new-council.txt](demo/new-council.txt) announces that on June 23. So the switch is on June 25:
+
+    tmp/main status demo/plan.json demo/readings.txt demo/council.txt --zone north --on 2027-06-24
+    tmp/main status demo/new-plan.json demo/readings.txt demo/new-council.txt --zone north --on 2027-06-25
+
+Gardens are `allowed` in the first, and `BANNED` in the second, after two days' notice. The other bans,
+the bowling club's exemption and the count of recovery days carry on unbroken.
 
 ## Missing readings
 **A zone's sources must be read on the same days for recovery to advance.** An allowance keeps the
@@ -165,9 +200,9 @@ triggers, `easing`, `history` and `gaps`. A `shorten` line is the event
 
 ## What's proved, and what's only tested
 The proofs cover the library, from a plan and events that have already been read to a zone's answers.
-They don't cover reading files or printing reports. Nor do they rule out a crash or a slow answer: some
-indexes and sums are only checked as the program runs. The rules that compare two days, or two kinds of
-answer, are in [src/proved.stet](src/proved.stet).
+They don't cover reading files, printing reports or a change of plan. Nor do they rule out a crash or a
+slow answer: some indexes and sums are only checked as the program runs. The rules that compare two
+days, or two kinds of answer, are in [src/proved.stet](src/proved.stet).
 
 **Proved of the plan and the events**
 - A plan that's accepted keeps the periods, stages, zones, seasons, thresholds and allowances that it
@@ -236,6 +271,7 @@ answer, are in [src/proved.stet](src/proved.stet).
 - The reason, the file and the line that are given for a refused event.
 - The latest reading that `Zone.sources` lists.
 - That nothing dated later changes a day's triggers, due dates or gaps.
+- The three warnings about changing the plan, and the example.
 - The printed reports, today's date and the exit codes.
 
 Tests compare each day's stages, rulings, triggers, recovery and gaps with a separate model over
