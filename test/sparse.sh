@@ -73,3 +73,16 @@ all_reports
 readings 7 '...0' > events
 all_reports
 [ "$(grep -c '^  [0-9]' history)" = 2000 ]
+
+# The length of the gaps makes no difference either, from one day to the whole allowance. Nor does a count
+# of recovery days that has to be kept all century: that of a stage that the council never lifts, and
+# then also that of a drought every year.
+for step in 2 7 32; do
+  for dry in never '....'; do
+    echo "a reading every $step days, and dry in the years: $dry"
+    readings "$step" "$dry" > events
+    awk 'BEGIN { for (z = 0; z < 50; z++) print "1927-01-01 declare z" z, "emergency" }' >> events
+    all_reports
+    [ "$(grep -c '^Easing from emergency to warning$' status)" = 50 ]
+  done
+done
