@@ -75,7 +75,7 @@ pub fn Advisor.effect(self, stage: Stage, day: Day) -> Effect {
   for gauge in @gauges {
     match gauge.readings.get(day) {
       some(reading) if reading.stage < stage => {}
-      none if gauge.due_day(stage, day) is not none => effect = :pauses
+      none if gauge.has_excuse(stage, day) => effect = :pauses
       else => return :restarts
     }
   }
@@ -91,9 +91,6 @@ pub fn Advisor.next_count(self, spell: Spell, count: Int, today: Day) -> Int {
   claim result == @count_on(spell, today)
 
   if spell.stage == 0 or today <= spell.since { return 0 }
-
-  // Looking for an excuse takes time, and is only worth it if there's a count to keep.
-  if count == 0 and not @gauges.all(gauge => gauge.readings.has(today)) { return 0 }
 
   match @effect(spell.stage, today) {
     :counts => count + 1

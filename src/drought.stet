@@ -6,10 +6,12 @@ import ./council { Council, Notice }
 import ./events { Event }
 import ./filing {
   declaration_in, exemption_in, has_declarations, is_gauge_of, notice_in, reading_in, shortening_in,
+  storage_in,
 }
 import ./gauge { Gauge }
 import ./plan { Plan }
 import ./rulings { Exemption }
+import ./seasons { Storage }
 import ./shortenings { Shortening }
 import ./stages { Day, Stage }
 import ./strays { find_stray }
@@ -46,7 +48,10 @@ pub Refusal is Shown {
 // What's gathered for one zone while the events are read.
 data Decisions { council: Council, exemptions: List<Exemption>, shortenings: List<Shortening> }
 
-type Replay { plan: read Plan, gauges: Map<Text, Gauge>, zones: Map<Text, Decisions> }
+// What's gathered for one source.
+type Storages = Map<Day, Storage>
+
+type Replay { plan: read Plan, sources: Map<Text, Storages>, zones: Map<Text, Decisions> }
 
 // Returns each zone by its name, in the plan's order. The events may be in any order, but of two
 // readings of a source, or two declarations for a zone, with the same date, the later in the list
@@ -116,8 +121,10 @@ pub fn replay(plan: Plan, events: [Event]) -> Map<Text, Zone> fails RefusedEvent
 spec fn Replay.has_filed(self, plan: Plan, events: [Event], announced: [Event]) -> Bool {
   identical(@plan, plan)
     and @zones.keys() == plan.zones.keys()
-    and @gauges.keys() == plan.sources.keys()
-    and (every name, gauge in @gauges { is_gauge_of(gauge, name, plan, events) })
+    and @sources.keys() == plan.sources.keys()
+    and (every name, storages in @sources {
+      every day: Day { storages.get(day) == storage_in(events, name, day) }
+    })
     and every name, zone in @zones {
       has_declarations(zone.council, name, plan, events)
         and zone.council.notices == announced.filter_map(event => notice_in(plan, event, name))
@@ -129,20 +136,18 @@ spec fn Replay.has_filed(self, plan: Plan, events: [Event], announced: [Event]) 
 fn Replay.new(plan: Plan) -> Replay {
   claim result.has_filed(plan, [], [])
 
-  var gauges = Map<Text, Gauge>(), zones = Map<Text, Decisions>()
-  for name, seasons in plan.sources {
-    gauges[name] = Gauge.new(name, seasons, plan.allowance(name))
-  }
+  var sources = Map<Text, Storages>(), zones = Map<Text, Decisions>()
+  for name, _ in plan.sources { sources[name] = Map() }
 
   for name, _ in plan.zones {
     zones[name] = Decisions { council: Council.new(), exemptions: [], shortenings: [] }
   }
 
-  Replay { plan, gauges, zones }
+  Replay { plan, sources, zones }
 }
 
 fn Replay.apply(edit self, event: Event) {
-  proved require @zones.keys() == @plan.zones.keys() and @gauges.keys() == @plan.sources.keys()
+  proved require @zones.keys() == @plan.zones.keys() and @sources.keys() == @plan.sources.keys()
 
   spec is_premature = event.kind is :notice(name, _)
     and notice_in(old @plan, event, name) is some(notice)
@@ -151,17 +156,12 @@ fn Replay.apply(edit self, event: Event) {
   claim succeeds == (filing.fits(@plan, event) and not is_premature)
 
   claim identical(@plan, old @plan)
-  claim @zones.keys() == (old @zones).keys() and @gauges.keys() == (old @gauges).keys()
+  claim @zones.keys() == (old @zones).keys() and @sources.keys() == (old @sources).keys()
   claim if succeeds {
-    every name, gauge in @gauges {
-      (old @gauges).get(name) is some(before)
-        and gauge.source == before.source
-        and gauge.seasons == before.seasons
-        and gauge.allowance == before.allowance
-        and every day: Int {
-          gauge.readings.get(day)?.storage
-            == (reading_in(event, name, day) else before.readings.get(day)?.storage)
-        }
+    every name, storages in @sources {
+      (old @sources).get(name) is some(before) and every day: Day {
+        storages.get(day) == (reading_in(event, name, day) else before.get(day))
+      }
     }
   }
 
@@ -184,8 +184,8 @@ fn Replay.apply(edit self, event: Event) {
   day = event.date.day_number()
   match event.kind {
     :reading(source, storage) => {
-      edit gauge = @gauges.get(source) else fail Refusal.unknown_source(source)
-      gauge.record(event.date, storage)
+      edit storages = @sources.get(source) else fail Refusal.unknown_source(source)
+      storages[day] = storage
     }
     :declaration(zone, name) => {
       stage = @stage_named(name)
@@ -232,7 +232,8 @@ spec fn Replay.makes(self, name: Text, zone: Zone) -> Bool {
     and @plan.zones.get(name) is some(serving)
     and zone.advisor.gauges.size == serving.size
     and every i, source in serving {
-      @gauges.get(source) is some(gauge) and identical(zone.advisor.gauges[i], Frozen.of(gauge))
+      @sources.get(source) is some(storages)
+        and is_made_of(zone.advisor.gauges[i], source, @plan, storages)
     }
 }
 
@@ -240,7 +241,7 @@ fn Replay.finish(take self) -> Map<Text, Zone> {
   claim result.keys() == (old @zones).keys()
   claim every name, zone in result { (old self).makes(name, zone) }
 
-  gauges = freeze(take @gauges)
+  gauges = gauges_of(@plan, take @sources)
   var zones = Map<Text, Zone>()
   for name, decisions in take @zones {
     serving = @plan.zones[name].map(source => gauges[source])
@@ -255,12 +256,22 @@ fn Replay.finish(take self) -> Map<Text, Zone> {
   zones
 }
 
-fn freeze(take gauges: Map<Text, Gauge>) -> Map<Text, Frozen<Gauge>> {
-  claim every name, frozen in result {
-    (old gauges).get(name) is some(gauge) and identical(frozen, Frozen.of(gauge))
+spec fn is_made_of(gauge: Gauge, source: Text, plan: Plan, storages: Storages) -> Bool {
+  gauge.source == source
+    and plan.sources.get(source) == gauge.seasons
+    and gauge.allowance == plan.allowance(source)
+    and gauge.has_readings(storages)
+}
+
+fn gauges_of(plan: Plan, take sources: Map<Text, Storages>) -> Map<Text, Frozen<Gauge>> {
+  claim every name, gauge in result {
+    (old sources).get(name) is some(storages) and is_made_of(gauge, name, plan, storages)
   }
 
   var all = Map<Text, Frozen<Gauge>>()
-  for name, gauge in take gauges { all[name] = Frozen.of(gauge) }
+  for name, storages in take sources {
+    all[name] = Frozen.of(Gauge.new(name, plan.sources[name], plan.allowance(name), storages))
+  }
+
   all
 }

@@ -40,15 +40,18 @@ pub spec fn shortening_in(event: Event, zone: Text) -> Shortening? {
   Shortening { use, holder, day: event.date.day_number(), through: through.day_number() }
 }
 
-// Whether the gauge has the source's seasons and allowance, and for each day, the last of its
-// readings in the list.
+// The last of the source's readings for the day in the list.
+pub spec fn storage_in(events: [Event], source: Text, day: Int) -> Storage? {
+  events.filter_map(event => reading_in(event, source, day)).last()
+}
+
+// Whether the gauge has the source's seasons, allowance and readings.
 pub spec fn is_gauge_of(gauge: Gauge, source: Text, plan: Plan, events: [Event]) -> Bool {
   gauge.source == source
     and plan.sources.get(source) == gauge.seasons
     and gauge.allowance == plan.allowance(source)
     and every day: Int {
-      gauge.readings.get(day)?.storage
-        == events.filter_map(event => reading_in(event, source, day)).last()
+      gauge.readings.get(day)?.storage == storage_in(events, source, day)
     }
 }
 

@@ -7,7 +7,7 @@ pub module
 
 import time
 import ./seasons { Seasons, Storage }
-import ./stages { Allowance, Day, Stage, calendar_start }
+import ./stages { Allowance, Day, Stage, calendar_end, calendar_start }
 
 // `stage` is the strictest stage whose threshold the storage was below.
 pub data Reading { storage: Storage, stage: Stage }
@@ -18,6 +18,11 @@ pub type Gauge {
   pub readonly allowance: Allowance,
   pub readonly readings: Map<Int, Reading>,  // by day
   pub readonly first_day: Day?,
+
+  // For each unread day within the allowance, the strictest stage whose threshold the latest
+  // reading has been below so far. Every zone and stage asks about these days, so they're judged
+  // just once.
+  carried: Map<Int, Stage>,
 }
   claim every day, _ in @readings { @first_day is some(first) and first <= day }
   claim if @first_day is some(first) { @readings.has(first) }
@@ -29,21 +34,52 @@ pub type Gauge {
     }
   }
 
-pub fn Gauge.new(take source: Text, take seasons: Seasons, allowance: Allowance = 0) -> Gauge {
-  Gauge { source, seasons, allowance, readings: Map(), first_day: none }
+// Whether it has these readings, and no others.
+pub spec fn Gauge.has_readings(self, storages: Map<Day, Storage>) -> Bool {
+  (every day: Day { @readings.get(day)?.storage == storages.get(day) })
+    and every day, _ in @readings { calendar_start <= day <= calendar_end }
 }
 
-// Readings may come in any order. A second one for the same day corrects the first.
-pub fn Gauge.record(edit self, date: time.Date, storage: Storage) {
-  claim @readings.get(date.day_number())
-    == Reading { storage, stage: @seasons.on(date).stage_at(storage) }
-  claim every other: Int {
-    other == date.day_number() or @readings.get(other) == (old @readings).get(other)
+pub fn Gauge.new(
+  take source: Text,
+  take seasons: Seasons,
+  allowance: Allowance = 0,
+  storages: Map<Day, Storage> = Map(),
+) -> Gauge {
+  claim result.source == old source
+    and result.seasons == old seasons
+    and result.allowance == allowance
+  claim result.has_readings(storages)
+
+  var readings = Map<Int, Reading>(), first_day: Day? = none
+  for day, storage in storages {
+    readings[day] = Reading { storage, stage: stage_on(seasons, day, storage) }
+    first_day = min(day, first_day else day)
   }
 
-  day = date.day_number()
-  @readings[day] = Reading { storage, stage: @seasons.on(date).stage_at(storage) }
-  @first_day = min(day, @first_day else day)
+  carried = carry_forward(storages, seasons, allowance)
+  Gauge { source, seasons, allowance, readings, first_day, carried }
+}
+
+fn carry_forward(
+  storages: Map<Day, Storage>,
+  seasons: Seasons,
+  allowance: Allowance,
+) -> Map<Int, Stage> {
+  var carried = Map<Int, Stage>()
+  for read_on, storage in storages {
+    for day in read_on + 1..min(read_on + allowance, calendar_end) + 1 {
+      if storages.has(day) { break }
+      so_far = carried.get(day - 1) else stage_on(seasons, read_on, storage)
+      carried[day] = max(so_far, stage_on(seasons, day, storage))
+    }
+  }
+
+  carried
+}
+
+fn stage_on(seasons: Seasons, day: Day, storage: Storage) -> Stage {
+  seasons.on(time.Date.from_day_number(day)).stage_at(storage)
 }
 
 pub spec fn Gauge.holds(self, stage: Int, day: Int) -> Bool {
@@ -102,6 +138,12 @@ pub spec fn Gauge.is_excused(self, stage: Int, today: Int) -> Bool {
   @last_read(today) is some(read_on) and read_on < today and @stands(stage, read_on, today)
 }
 
+pub fn Gauge.has_excuse(self, stage: Stage, today: Day) -> Bool {
+  claim result == @is_excused(stage, today)
+
+  @carried.get(today) is some(strictest) and strictest < stage
+}
+
 // Whether the source is excused today and, if it stays unread, until just before the day it's due.
 pub spec fn Gauge.is_due(self, due: Int, stage: Int, today: Int) -> Bool {
   @last_read(today) is some(read_on)
@@ -121,15 +163,11 @@ pub fn Gauge.due_day(self, stage: Stage, today: Day) -> Int? {
 
   var due: Int = read_on
   while due <= read_on + @allowance {
-    if Day.of(due) is some(day) and @stage_on(day, reading.storage) >= stage { break }
+    if Day.of(due) is some(day) and stage_on(@seasons, day, reading.storage) >= stage { break }
     due += 1
   }
 
   if due > today { due } else { none }
-}
-
-fn Gauge.stage_on(self, day: Day, storage: Storage) -> Stage {
-  @seasons.on(time.Date.from_day_number(day)).stage_at(storage)
 }
 
 // On how many days the trigger has been clear since it last held, or was unread and not excused.
@@ -153,7 +191,7 @@ pub fn Gauge.clear_days(self, stage: Stage, today: Day) -> Int {
 
     if @readings.get(day) is some(reading) and reading.stage < stage {
       days += 1
-    } else if @due_day(stage, day) is none {
+    } else if not @has_excuse(stage, day) {
       break
     }
   }

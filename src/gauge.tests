@@ -33,17 +33,18 @@ test triggered {
   "2-2-2" => 2
 }
 
-test "a reading is judged by its own day's season, and a second one corrects it" {
+test "a reading is judged by its own day's season" {
   seasons = Seasons.of([
     Season { start: MonthDay { month: 1, day: 1 }, thresholds: [60] },
     Season { start: MonthDay { month: 1, day: 3 }, thresholds: [70] },
   ]) else panic("the starts differ")
-  var gauge = Gauge.new("lake", seasons)
-  for day in reverse 0..3 { gauge.record(time.Date.from_day_number(day), 65) }
+  var storages = Map<Day, Storage>()
+  for day in reverse 0..3 { storages[day] = 65 }
+  gauge = Gauge.new("lake", seasons, 0, storages)
   expect gauge.clear_days(1, 1) == 2 and gauge.held_days(1, 2) == 1
 
-  gauge.record(time.Date.from_day_number(2), 70)
-  expect gauge.clear_days(1, 2) == 3
+  storages[2] = 70
+  expect Gauge.new("lake", seasons, 0, storages).clear_days(1, 2) == 3
 }
 
 test "the latest reading is never a later day's" {
@@ -74,9 +75,10 @@ fn due_around_a_short_season(read_on: Day, storage: Storage, today: Day) -> Int?
     Season { start: MonthDay { month: 1, day: 4 }, thresholds: [70] },
     Season { start: MonthDay { month: 1, day: 5 }, thresholds: [60] },
   ]) else panic("the starts differ")
-  var gauge = Gauge.new("lake", seasons, allowance: 4)
-  gauge.record(time.Date.from_day_number(read_on), storage)
-  gauge.due_day(1, today)
+  gauge = Gauge.new("lake", seasons, 4, Map.of_pairs([(read_on, storage)]))
+  due = gauge.due_day(1, today)
+  expect gauge.has_excuse(1, today) == (due is not none)
+  due
 }
 
 test "a new season can end an excuse, and a milder one doesn't bring it back" {

@@ -294,7 +294,7 @@ fn source_status(gauge: Gauge, date: time.Date) -> SourceStatus {
       threshold,
       held_days: gauge.held_days(stage, today),
       clear_days: gauge.clear_days(stage, today),
-      is_excused: gauge.due_day(stage, today) is not none,
+      is_excused: gauge.has_excuse(stage, today),
     })
   }
 
