@@ -92,5 +92,6 @@ pub fn Seasons.on(self, date: time.Date) -> read Season {
   }
 
   today = MonthDay { month: date.month, day: date.day }
-  @in_order[@in_order.find_last_where(season => season.start <= today) else (@in_order.size - 1)]
+  started = @in_order.partition_point(season => season.start <= today)
+  @in_order[if started > 0 { started - 1 } else { @in_order.size - 1 }]
 }
