@@ -832,3 +832,24 @@ test "removing a source erases the storage stages that it caused" with scenarios
     expect storage.size > 0 and storage.all(stage => stage == "normal")
   })
 }
+
+test "an option that's given twice is named and refused, even with the same value" with scenarios {
+  cases: [(Str, Str, Str, Str)] = [
+    ("status", "--on", "2027-06-23", "2027-06-24"),
+    ("status", "--zone", "north", "south"),
+    ("status", "--holder", "club", "golf"),
+    ("history", "--through", "2027-06-23", "2027-06-24"),
+    ("history --through 2027-06-23", "--zone", "north", "south"),
+    ("gaps", "--through", "2027-06-23", "2027-06-24"),
+    ("gaps", "--zone", "north", "south"),
+  ]
+  with_bans([], () => {
+    for (command, option, first, other) in cases {
+      for again in ["{option} {other}", "{option} {first}", "{option}={other}"] {
+        result = run_command("{command} {option} {first} plan events {again}")
+        expect result.exit_code == 2 and result.stdout == ""
+        expect result.stderr.contains("{option} was given twice")
+      }
+    }
+  })
+}
