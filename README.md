@@ -42,6 +42,7 @@ The first prints:
 
 Without a date, a report is for today in the local time zone. The command exits with 1 for a mistake
 in the plan or the events, 2 for a wrong option or an unreadable file, and 3 if output was lost.
+An option that's given twice is wrong, even with the same value.
 
 ## The plan
 A plan is a JSON file, like [demo/plan.json](demo/plan.json). Each name in it is one word, with no

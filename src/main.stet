@@ -138,7 +138,7 @@ fn run(command: Command) {
 }
 
 fn main() -> u8 {
-  command = cli.read<Command>("drought") catch e { return cli.report(e) }
+  command = cli.read<Command>("drought", reject_repeats: true) catch e { return cli.report(e) }
   run(command) catch e {
     return io.report(e.problem.exit_code, "drought: {system.unquoted_line(e.message)}")
   }
