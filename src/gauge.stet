@@ -34,6 +34,8 @@ pub type Gauge {
     }
   }
 
+  claim are_carried(@carried, @readings, @seasons, @allowance)
+
 // Whether it has these readings, and no others.
 pub spec fn Gauge.has_readings(self, storages: Map<Day, Storage>) -> Bool {
   (every day: Day { @readings.get(day)?.storage == storages.get(day) })
@@ -57,21 +59,85 @@ pub fn Gauge.new(
     first_day = min(day, first_day else day)
   }
 
-  carried = carry_forward(storages, seasons, allowance)
+  carried = carry_forward(readings, seasons, allowance)
   Gauge { source, seasons, allowance, readings, first_day, carried }
 }
 
+// The strictest stage whose threshold the storage is below on any day of the span.
+spec fn strictest_between(seasons: Seasons, storage: Storage, from: Int, through: Int) -> Int {
+  decreases through - from + 1
+
+  claim result >= 0
+  claim every day: Day {
+    if from <= day <= through { stage_on(seasons, day, storage) <= result }
+  }
+
+  claim result == 0 or any day: Day {
+    from <= day <= through and stage_on(seasons, day, storage) == result
+  }
+
+  if through < from { return 0 }
+  earlier = strictest_between(seasons, storage, from, through - 1)
+  last = Day.of(through) else return earlier
+  max(earlier, stage_on(seasons, last, storage))
+}
+
+// Whether the day is within the allowance of the reading, and the source hasn't been read since.
+spec fn reaches(readings: Map<Int, Reading>, allowance: Int, read_on: Int, day: Int) -> Bool {
+  read_on < day <= min(read_on + allowance, calendar_end)
+    and every since in read_on + 1..=day { not readings.has(since) }
+}
+
+// Whether each day that a reading reaches has its strictest stage so far, and no other day has one.
+spec fn are_carried(
+  carried: Map<Int, Stage>,
+  readings: Map<Int, Reading>,
+  seasons: Seasons,
+  allowance: Int,
+) -> Bool {
+  (every day, _ in carried {
+    any read_on, _ in readings { reaches(readings, allowance, read_on, day) }
+  })
+    and every read_on, reading in readings {
+      every day: Int {
+        if reaches(readings, allowance, read_on, day) {
+          carried.get(day) is some(stage)
+            and stage == strictest_between(seasons, reading.storage, read_on, day)
+        }
+      }
+    }
+}
+
 fn carry_forward(
-  storages: Map<Day, Storage>,
+  readings: Map<Int, Reading>,
   seasons: Seasons,
   allowance: Allowance,
 ) -> Map<Int, Stage> {
+  proved require every read_on, reading in readings {
+    Day.of(read_on) is some(day) and reading.stage == stage_on(seasons, day, reading.storage)
+  }
+
+  claim are_carried(result, readings, seasons, allowance)
+
   var carried = Map<Int, Stage>()
-  for read_on, storage in storages {
-    for day in read_on + 1..min(read_on + allowance, calendar_end) + 1 {
-      if storages.has(day) { break }
-      so_far = carried.get(day - 1) else stage_on(seasons, read_on, storage)
-      carried[day] = max(so_far, stage_on(seasons, day, storage))
+  for read_on, reading in readings {
+    spec before = carried
+    var strictest = reading.stage, day = read_on + 1
+    while day <= min(read_on + allowance, calendar_end) and not readings.has(day) {
+      invariant day == read_on + 1 or reaches(readings, allowance, read_on, day - 1)
+      invariant strictest == strictest_between(seasons, reading.storage, read_on, day - 1)
+      invariant every other: Int {
+        if read_on < other < day {
+          carried.get(other) is some(stage)
+            and stage == strictest_between(seasons, reading.storage, read_on, other)
+        } else {
+          carried.get(other) == before.get(other)
+        }
+      }
+
+      strictest = max(strictest, stage_on(seasons, day, reading.storage))
+      carried[day] = strictest
+      day += 1
     }
   }
 
