@@ -260,6 +260,9 @@ days, or two kinds of answer, are in [src/proved.stet](src/proved.stet).
   A shortening counts from the date of its decision.
 - A shortening never makes an exemption last longer, allows a banned use, or takes an exemption away
   before the new last day is out. It changes no exemption of another holder or use, and no stage.
+- A zone has named a holder exactly when one of its exemptions, dated on or before that day, is for that
+  holder. Until then, they're banned from just the same uses as the public. Printing the heading's note
+  is only tested.
 
 **Proved of later events**
 - No event that's dated after a day changes that day's stages, its banned uses, its recovery days done,
@@ -280,6 +283,8 @@ generated droughts. Those have three zones that share sources, different seasons
 of missing readings, exemptions, shortenings and same-day corrections. They also check that what easing
 is said to need is enough, and that nothing less will do. A script replays a century of daily readings
 from 20 sources into 50 zones, which takes about half a second and 170 MB, and then with many of them
-missing. Others limit the time for centuries of declarations and notices, and of exemptions and
-shortenings. The time also grows with the days from the first event to the date, and with the plan's
-periods and allowances.
+missing. Another gives each source 365 seasons and reads it every 2, 7 or 32 days, and checks that each
+report is about as quick as with daily readings. Others limit the time for centuries of declarations and
+notices, and of exemptions and shortenings. The time also grows with the days from the first event to the
+date, and with the plan's periods. Each unread day within an allowance takes a little time and memory,
+though less than a reading does.

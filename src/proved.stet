@@ -2,8 +2,10 @@
 import time
 import ./advisor { Advisor }
 import ./council { Notice }
+import ./drought
+import ./events { Event }
 import ./gauge { Gauge }
-import ./plan { Use }
+import ./plan { Plan, Use }
 import ./rulings { Exemption, Question }
 import ./shortenings { Shortening }
 import ./stages { Day, Spell, Stage, calendar_start }
@@ -303,6 +305,31 @@ proof fn cut_bounds_the_end(before: Zone, after: Zone, cut: Shortening, today: I
     exemption.lasts(last, today, after.shortenings)
       == (exemption.lasts(last, today, before.shortenings) and exemption.lasts(last, today, [cut]))
   }
+}
+
+// Rule 13 of NOTES.md, from the events to the answer that the heading goes by.
+pub proof fn only_an_exemption_names_a_holder(
+  plan: Plan,
+  all: [Event],
+  name: Text,
+  holder: Text,
+  date: time.Date,
+) {
+  claim if drought.replay(plan, all) returns replayed and replayed.get(name) is some(zone) {
+    zone.has_named(holder, date) == any event in all {
+      event.kind is :exemption(in_zone, _, _, some(named))
+        and in_zone == name
+        and named == holder
+        and event.date.day_number() <= date.day_number()
+    }
+  }
+}
+
+// Nobody is said to be unnamed while an exemption of their own is sparing them a ban.
+pub proof fn an_unnamed_holder_is_like_anyone(zone: Zone, use: Use, holder: Text, date: time.Date) {
+  require not zone.has_named(holder, date)
+
+  claim (zone.rule_on(use, holder, date) is :banned) == (zone.rule_on(use, none, date) is :banned)
 }
 
 // Whether two zones differ only in what's dated after the day.
