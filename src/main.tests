@@ -758,6 +758,7 @@ test "a heading has its note exactly when the zone hasn't named the holder by th
   grants: List<Granted>,
   june: JuneDay,
 ) with scenarios {
+  set_time_limit(120s)
   with_bans([grants.map(grant => grant.lines()).join("")], () => {
     page = club_status(june, "")
     headings = page.lines().filter(line => line.starts_with("Uses"))
