@@ -228,7 +228,7 @@ days, or two kinds of answer, are in [src/proved.stet](src/proved.stet).
 - When the council lowers its stage, the recommendation follows at once, as far as the storage stage.
 - On any other day, the recommendation falls by one stage at most, and only after a full recovery
   period. The stage that it leaves, or a stricter one, has by then been recommended for at least
-  `recovery_days`. Rule 2 of NOTES.md says exactly when it falls.
+  `recovery_days`. Rule 1 of NOTES.md says exactly when it falls.
 - The history gives each day the stages of that day's status, in order, and lists only changes.
 
 **Proved of recovery and missing readings**

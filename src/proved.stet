@@ -75,7 +75,7 @@ spec fn holds_up(zone: Zone, spell: Spell, stage: Stage, today: Int) -> Bool {
   spell.stage > stage or spell.stage == stage and not zone.advisor.has_recovered(spell, today)
 }
 
-// Rules 1 to 3 of NOTES.md.
+// Rule 1 of NOTES.md.
 pub proof fn when_the_recommendation_falls(zone: Zone, yesterday: time.Date, date: time.Date) {
   require date.day_number() == yesterday.day_number() + 1
 
@@ -226,7 +226,7 @@ spec fn is_for_others(cut: Shortening, question: Question) -> Bool {
   cut.use != question.use.name or cut.holder is not none and cut.holder != question.holder
 }
 
-// Rules 10 and 11 of NOTES.md. That a zone gets no other zone's shortenings is a claim of `replay`.
+// Rule 5 of NOTES.md. That a zone gets no other zone's shortenings is a claim of `replay`.
 pub proof fn shortening_does_no_harm(
   before: Zone,
   after: Zone,
@@ -307,7 +307,7 @@ proof fn cut_bounds_the_end(before: Zone, after: Zone, cut: Shortening, today: I
   }
 }
 
-// Rule 13 of NOTES.md, from the events to the answer that the heading goes by.
+// Rule 6 of NOTES.md, from the events to the answer that the heading goes by.
 pub proof fn only_an_exemption_names_a_holder(
   plan: Plan,
   all: [Event],
