@@ -2,28 +2,30 @@
 import server/scenarios { CommandResult, run_command, start_command, write_file }
 import ./samples { invisible_chars }
 
-const demo_plan: [u8] = embed "../demo/plan.json"
-const demo_readings: [u8] = embed "../demo/readings.txt"
-const demo_council: [u8] = embed "../demo/council.txt"
+// Each file's name and contents.
+type Files = List<(Text, Text)>
 
-fn with_demo(scene: fn()) {
-  files: [(Str, [u8])] = [
-    ("plan", demo_plan),
-    ("readings", demo_readings),
-    ("council", demo_council),
-  ]
-  scenarios.run(main, autostart: false, files: files, scene)
+fn with_files(files: Files, scene: fn()) {
+  disk = files.map(((name, contents)) => (name[..], contents.bytes))
+  scenarios.run(main, autostart: false, files: disk, scene)
 }
 
-fn status(options: Str) -> Text {
-  result = run_command("status plan readings council {options}")
+// Runs a command that should succeed.
+fn printed(command: Str) -> Text {
+  result = run_command(command)
   expect result.exit_code == 0 and result.stderr == ""
   result.stdout
 }
 
+const demo_plan: Str = embed "../demo/plan.json"
+const demo_readings: Str = embed "../demo/readings.txt"
+const demo_council: Str = embed "../demo/council.txt"
+const demo: Files = [("plan", demo_plan), ("readings", demo_readings), ("council", demo_council)]
+const demo_status = "status plan readings council"
+
 test "status shows a zone's stages, uses and triggers, and what easing needs" with scenarios {
-  with_demo(() => {
-    expect status("--zone north --on 2027-06-15") == """
+  with_files(demo, () => {
+    expect printed("{demo_status} --zone north --on 2027-06-15") == """
       Zone north on 2027-06-15
         recommended  warning
         declared     warning
@@ -56,40 +58,43 @@ test "status shows a zone's stages, uses and triggers, and what easing needs" wi
 }
 
 test "status says why a use is allowed, and when a reading is missing" with scenarios {
-  with_demo(() => {
-    expect status("--on 2027-06-13")
+  with_files(demo, () => {
+    expect printed("{demo_status} --on 2027-06-13")
       .contains("allowed for now: its ban is declared, but not announced")
-    expect status("--on 2027-06-13 --holder bowling-club")
+    expect printed("{demo_status} --on 2027-06-13 --holder bowling-club")
       .contains("lawns        allowed by an exemption through 2027-07-31")
-    expect status("--on 2027-06-13 --holder bowling-club").contains("Uses for bowling-club\n")
-    expect status("--on 2027-06-14")
+    expect printed("{demo_status} --on 2027-06-13 --holder bowling-club")
+      .contains("Uses for bowling-club\n")
+    expect printed("{demo_status} --on 2027-06-14")
       .contains("pools        allowed for now: banned from 2027-06-16")
-    expect status("--on 2027-06-19").contains("millbrook not read since 2027-06-18, at 58")
-    expect status("--on 2027-05-31").contains("highland never read")
+    expect printed("{demo_status} --on 2027-06-19")
+      .contains("millbrook not read since 2027-06-18, at 58")
+    expect printed("{demo_status} --on 2027-05-31").contains("highland never read")
   })
 }
 
 test "easing is recommended a full period after the missing reading" with scenarios {
-  with_demo(() => {
-    expect status("--zone north --on 2027-06-25").contains("recommended  warning\n")
-    expect status("--zone north --on 2027-06-25").contains("recovery  6 of 7 days")
-    expect status("--zone north --on 2027-06-26").contains("recommended  watch\n")
-    expect status("--zone north --on 2027-06-26").contains("only the council's declaration")
-    expect not status("--zone harbor --on 2027-06-26").contains("Easing")
+  with_files(demo, () => {
+    expect printed("{demo_status} --zone north --on 2027-06-25").contains("recommended  warning\n")
+    expect printed("{demo_status} --zone north --on 2027-06-25").contains("recovery  6 of 7 days")
+    expect printed("{demo_status} --zone north --on 2027-06-26").contains("recommended  watch\n")
+    expect printed("{demo_status} --zone north --on 2027-06-26")
+      .contains("only the council's declaration")
+    expect not printed("{demo_status} --zone harbor --on 2027-06-26").contains("Easing")
   })
 }
 
 test "status shows when the recommendation is held up by the declared stage" with scenarios {
-  with_demo(() => {
+  with_files(demo, () => {
     write_file("extra", "2027-06-20 declare harbor emergency\n")
-    expect status("extra --zone harbor --on 2027-06-30")
+    expect printed("{demo_status} extra --zone harbor --on 2027-06-30")
       .contains("recommended  warning (storage alone calls for normal)\n")
   })
 }
 
 test "status dates what easing needs from each change of season" with scenarios {
-  with_demo(() => {
-    expect status("--zone north --on 2027-09-28").ends_with("""
+  with_files(demo, () => {
+    expect printed("{demo_status} --zone north --on 2027-09-28").ends_with("""
       Easing from watch to normal
         recovery  0 of 7 days
         earliest  2027-10-05
@@ -102,21 +107,22 @@ test "status dates what easing needs from each change of season" with scenarios 
 }
 
 test "a period may run past the end of the calendar" with scenarios {
-  with_demo(() => {
-    expect status("--zone north --on 9999-12-30").contains("earliest  7 days after 9999-12-30")
+  with_files(demo, () => {
+    expect printed("{demo_status} --zone north --on 9999-12-30")
+      .contains("earliest  7 days after 9999-12-30")
   })
 }
 
 test "with no options, a report is for every zone, today" with scenarios {
-  with_demo(() => {
-    expect status("").lines().filter(line => line.starts_with("Zone "))
+  with_files(demo, () => {
+    expect printed(demo_status).lines().filter(line => line.starts_with("Zone "))
       == ["Zone north on 2027-03-01", "Zone harbor on 2027-03-01"]
     expect run_command("history plan readings").stdout.starts_with("Zone north through 2027-03-01")
   })
 }
 
 test "history lists the days when a stage changed" with scenarios {
-  with_demo(() => {
+  with_files(demo, () => {
     expect run_command("history plan readings council --through 2027-06-30").stdout == """
       Zone north through 2027-06-30
         date        storage  recommended  declared  enforceable
@@ -137,9 +143,9 @@ test "history lists the days when a stage changed" with scenarios {
 }
 
 test "each stage is printed under its own heading" with scenarios {
-  with_demo(() => {
+  with_files(demo, () => {
     write_file("extra", "2027-06-20 declare harbor emergency\n2027-06-21 notice harbor watch\n")
-    expect status("extra --zone harbor --on 2027-06-30").starts_with("""
+    expect printed("{demo_status} extra --zone harbor --on 2027-06-30").starts_with("""
       Zone harbor on 2027-06-30
         recommended  warning (storage alone calls for normal)
         declared     emergency
@@ -159,26 +165,27 @@ test "each stage is printed under its own heading" with scenarios {
 }
 
 test "a source that wasn't read is never shown as clear" with scenarios {
-  with_demo(() => {
-    page = status("--zone harbor --on 2027-06-19")
+  with_files(demo, () => {
+    page = printed("{demo_status} --zone harbor --on 2027-06-19")
     expect page.count("  unknown\n") == 3 and not page.contains("clear")
   })
 }
 
 test "a holder is matched exactly, including its case" with scenarios {
-  with_demo(() => {
+  with_files(demo, () => {
     write_file("extra", "2027-06-20 exempt north pools through 2027-06-20 for Lido\n")
     options = "extra --zone north --on 2027-06-20 --holder"
-    expect status("{options} Lido").contains("pools        allowed by an exemption")
-    expect status("{options} {each("lido", "Lid", "Lidos")}").contains("pools        BANNED")
+    expect printed("{demo_status} {options} Lido").contains("pools        allowed by an exemption")
+    expect printed("{demo_status} {options} {each("lido", "Lid", "Lidos")}")
+      .contains("pools        BANNED")
   })
 }
 
 test "a later file corrects an earlier one" with scenarios {
-  with_demo(() => {
+  with_files(demo, () => {
     write_file("extra", "2027-06-15 reading highland 80\n2027-06-28 declare north emergency\n")
-    expect status("extra --on 2027-06-15").contains("highland at 80")
-    expect status("extra --on 2027-06-28").contains("declared     emergency")
+    expect printed("{demo_status} extra --on 2027-06-15").contains("highland at 80")
+    expect printed("{demo_status} extra --on 2027-06-28").contains("declared     emergency")
   })
 }
 
@@ -187,7 +194,7 @@ fn refused(exit_code: u8, message: Str) -> CommandResult {
 }
 
 test "a mistake in the plan or the events is placed, and nothing is reported" with scenarios {
-  with_demo(() => {
+  with_files(demo, () => {
     write_file("bad", "# A comment\n\n2027-06-01 reading highland\n")
     expect run_command("status plan readings bad")
       == refused(1, "bad:3: expected DATE reading SOURCE STORAGE")
@@ -203,7 +210,7 @@ test "a mistake in the plan or the events is placed, and nothing is reported" wi
 }
 
 test "a wrong command line or a missing file exits with 2" with scenarios {
-  with_demo(() => {
+  with_files(demo, () => {
     expect run_command("status plan x") == refused(2, `"x": no such file or folder`)
     expect run_command("status x readings") == refused(2, `"x": no such file or folder`)
     expect run_command("status plan readings --zone south")
@@ -214,7 +221,7 @@ test "a wrong command line or a missing file exits with 2" with scenarios {
 }
 
 test "a reader that goes away ends the tool with 141" with scenarios {
-  with_demo(() => {
+  with_files(demo, () => {
     process = start_command("status plan readings")
     process.close_output()
     expect process.wait_for_exit(1m) == 141
@@ -222,7 +229,7 @@ test "a reader that goes away ends the tool with 141" with scenarios {
 }
 
 test "a file whose lines end in CR alone isn't taken for one long comment" with scenarios {
-  with_demo(() => {
+  with_files(demo, () => {
     write_file("mac", demo_readings.replace("\n", "\r"))
     expect run_command("history plan mac --zone north --through 2027-06-30")
       == refused(1, "mac:1: lines must end with LF or CR LF")
@@ -230,7 +237,7 @@ test "a file whose lines end in CR alone isn't taken for one long comment" with 
 }
 
 test "a stray space in a holder's name doesn't quietly cost them their exemption" with scenarios {
-  with_demo(() => {
+  with_files(demo, () => {
     write_file("pasted", "2027-06-20 exempt north pools through 2027-06-30 for lido\u{a0}\n")
     expect run_command("status plan council pasted --on 2027-06-20 --holder lido")
       == refused(1, "pasted:1: the holder has a hidden space or a control character in it")
@@ -238,7 +245,7 @@ test "a stray space in a holder's name doesn't quietly cost them their exemption
 }
 
 test "--holder has to be a name that an exemption could have" with scenarios {
-  with_demo(() => {
+  with_files(demo, () => {
     result = run_command("status plan council --on 2027-06-20 --holder bowling-club\u{a0}")
     expect result.exit_code == 2 and result.stdout == ""
     expect result.stderr.contains("--holder") and result.stderr.contains("must be a single word")
@@ -274,20 +281,11 @@ fn patchy_lake() -> Text {
   readings_from(2, "35 45 45 - - - - 45 - - -", "50 50 50 - - 50 50 50 50 50 50")
 }
 
-fn with_allowances(lines: Str, scene: fn()) {
-  files: [(Str, [u8])] = [("plan", gap_plan.bytes), ("events", lines.bytes)]
-  scenarios.run(main, autostart: false, files: files, scene)
-}
-
-fn printed(command: Str) -> Text {
-  result = run_command(command)
-  expect result.exit_code == 0 and result.stderr == ""
-  result.stdout
-}
+fn gap_record(take events: Text) -> Files { [("plan", gap_plan), ("events", events)] }
 
 test "history eases across short gaps" with scenarios {
   lines = readings_from(2, "35 65 65 - - 65 65 65 65 65", "50 50 50 - - 50 50 - 50 50")
-  with_allowances(lines, () => {
+  with_files(gap_record(lines), () => {
     expect printed("history plan events --through 2027-06-12 --zone town") == """
       Zone town through 2027-06-12
         date        storage  recommended  declared  enforceable
@@ -300,7 +298,7 @@ test "history eases across short gaps" with scenarios {
 }
 
 test "status restarts the counts once a gap outgrows its allowance" with scenarios {
-  with_allowances(patchy_lake(), () => {
+  with_files(gap_record(patchy_lake()), () => {
     expect printed("status plan events --on 2027-06-06 --zone town")
       .contains("warning below 40  clear 2 days, paused\n")
     expect printed("status plan events --on 2027-06-07 --zone town") == """
@@ -330,7 +328,7 @@ test "status restarts the counts once a gap outgrows its allowance" with scenari
 }
 
 test "an allowance for an unknown source is a mistake in the plan" with scenarios {
-  with_allowances(readings_from(2, "35", "50"), () => {
+  with_files(gap_record(readings_from(2, "35", "50")), () => {
     write_file("plan", gap_plan.replace(`{"lake": 2, "well": 3}`, `{"laek": 2}`))
     expect run_command("history plan events --through 2027-06-12")
       == refused(1, "plan: gap_days: laek isn't one of the sources")
@@ -338,7 +336,7 @@ test "an allowance for an unknown source is a mistake in the plan" with scenario
 }
 
 test "status shows a pause, and when each unread source is due" with scenarios {
-  with_allowances(patchy_lake(), () => {
+  with_files(gap_record(patchy_lake()), () => {
     expect printed("status plan events --on 2027-06-06 --zone town") == """
       Zone town on 2027-06-06
         recommended  warning
@@ -368,44 +366,47 @@ test "status shows a pause, and when each unread source is due" with scenarios {
 }
 
 test "a new season brings the due date forward, and ends the pause" with scenarios {
-  with_allowances(readings_from(27, "55 65 65 - - 75 75 75", "50 50 50 50 50 50 50 50"), () => {
-    expect printed("status plan events --on 2027-06-30 --zone town") == """
-      Zone town on 2027-06-30
-        recommended  watch
-        declared     normal
-        enforceable  normal
+  with_files(
+    gap_record(readings_from(27, "55 65 65 - - 75 75 75", "50 50 50 50 50 50 50 50")),
+    () => {
+      expect printed("status plan events --on 2027-06-30 --zone town") == """
+        Zone town on 2027-06-30
+          recommended  watch
+          declared     normal
+          enforceable  normal
 
-      Uses
-        lawns  allowed
-        pools  allowed
+        Uses
+          lawns  allowed
+          pools  allowed
 
-      Triggers
-        lake not read since 2027-06-29, at 65  watch below 60    clear 2 days, paused
-                                               warning below 40  clear 3 days, paused
-        well at 50                             watch below 30    clear 4 days
-                                               warning below 20  clear 4 days
+        Triggers
+          lake not read since 2027-06-29, at 65  watch below 60    clear 2 days, paused
+                                                 warning below 40  clear 3 days, paused
+          well at 50                             watch below 30    clear 4 days
+                                                 warning below 20  clear 4 days
 
-      Easing from watch to normal
-        recovery  2 of 3 days, paused
-        earliest  2027-07-01
-        needs     lake read daily at 70 or more from 2027-07-01
-                  well read daily at 30 or more from 2027-07-01
-        due       lake by 2027-07-01
+        Easing from watch to normal
+          recovery  2 of 3 days, paused
+          earliest  2027-07-01
+          needs     lake read daily at 70 or more from 2027-07-01
+                    well read daily at 30 or more from 2027-07-01
+          due       lake by 2027-07-01
 
-      """
-    expect printed("history plan events --through 2027-07-04 --zone town") == """
-      Zone town through 2027-07-04
-        date        storage  recommended  declared  enforceable
-        2027-06-27  watch    watch        normal    normal
-        2027-07-04  normal   normal       normal    normal
+        """
+      expect printed("history plan events --through 2027-07-04 --zone town") == """
+        Zone town through 2027-07-04
+          date        storage  recommended  declared  enforceable
+          2027-06-27  watch    watch        normal    normal
+          2027-07-04  normal   normal       normal    normal
 
-      """
-  })
+        """
+    },
+  )
 }
 
 test "a pause keeps advice to ease" with scenarios {
   council = "2027-06-01 declare town warning\n2027-06-01 notice town warning\n"
-  with_allowances(council + readings_from(2, "65 65 65 65", "50 50 50 -"), () => {
+  with_files(gap_record(council + readings_from(2, "65 65 65 65", "50 50 50 -")), () => {
     expect printed("status plan events --on 2027-06-05 --zone town") == """
       Zone town on 2027-06-05
         recommended  watch (storage alone calls for normal)
@@ -432,22 +433,25 @@ test "a pause keeps advice to ease" with scenarios {
 }
 
 test "the day of a declaration is paused too, with a count of 0" with scenarios {
-  with_allowances("2027-06-03 declare town watch\n" + readings_from(2, "65 65", "50 -"), () => {
-    page = printed("status plan events --on 2027-06-03 --zone town")
-    expect page.contains("recovery  0 of 3 days, paused\n")
-    expect page.ends_with("due       well by 2027-06-06\n")
-  })
+  with_files(
+    gap_record("2027-06-03 declare town watch\n" + readings_from(2, "65 65", "50 -")),
+    () => {
+      page = printed("status plan events --on 2027-06-03 --zone town")
+      expect page.contains("recovery  0 of 3 days, paused\n")
+      expect page.ends_with("due       well by 2027-06-06\n")
+    },
+  )
 }
 
 test "a reading may be due past the end of the calendar" with scenarios {
-  with_allowances("9999-12-29 reading well 25\n9999-12-30 reading well 50\n", () => {
+  with_files(gap_record("9999-12-29 reading well 25\n9999-12-30 reading well 50\n"), () => {
     expect printed("status plan events --on 9999-12-31 --zone farms")
       .ends_with("due       well by 3 days after 9999-12-31\n")
   })
 }
 
 test "gaps lists each run that outgrew its allowance" with scenarios {
-  with_allowances(patchy_lake(), () => {
+  with_files(gap_record(patchy_lake()), () => {
     expect printed("gaps plan events --through 2027-06-12") == """
       Gaps in zone town through 2027-06-12
         source  from        through     days  lost
@@ -462,7 +466,7 @@ test "gaps lists each run that outgrew its allowance" with scenarios {
 }
 
 test "gaps starts from each zone's own first reading" with scenarios {
-  with_allowances(readings_from(2, "65 65 65 65", "- - - - 50"), () => {
+  with_files(gap_record(readings_from(2, "65 65 65 65", "- - - - 50")), () => {
     expect printed("gaps plan events --through 2027-06-05") == """
       Gaps in zone town through 2027-06-05
         source  from        through     days  lost
@@ -478,7 +482,7 @@ test "gaps starts from each zone's own first reading" with scenarios {
 }
 
 test "a gap loses nothing more once a new season has restarted the count" with scenarios {
-  with_allowances(readings_from(27, "55 65 65 - - -", "50 50 50 50 50 50"), () => {
+  with_files(gap_record(readings_from(27, "55 65 65 - - -", "50 50 50 50 50 50")), () => {
     expect printed("gaps plan events --zone town --through 2027-07-01").ends_with("no long gaps\n")
     expect printed("gaps plan events --zone town --through 2027-07-02")
       .ends_with("  lake    2027-06-30  2027-07-02  3     0\n")
@@ -486,7 +490,7 @@ test "a gap loses nothing more once a new season has restarted the count" with s
 }
 
 test "with no allowance, one unread day is a gap, even the calendar's first" with scenarios {
-  with_demo(() => {
+  with_files(demo, () => {
     expect printed("gaps plan readings council --zone north --through 2027-06-30")
       .ends_with("lost\n  millbrook  2027-06-19  2027-06-19  1     2\n")
     write_file("early", "0000-01-01 reading highland 10\n")
@@ -496,7 +500,7 @@ test "with no allowance, one unread day is a gap, even the calendar's first" wit
 }
 
 test "gaps fails as history does" with scenarios {
-  with_demo(() => {
+  with_files(demo, () => {
     write_file("bad", "2027-06-01 reading lake 5\n")
     expect run_command("gaps plan bad") == refused(1, "bad:1: the plan has no source named lake")
     expect run_command("gaps plan x") == refused(2, `"x": no such file or folder`)
@@ -515,7 +519,7 @@ const two_zone_plan = """
   """
 
 // Both uses are banned in both zones from June 3. The given lines start at line 6.
-fn with_bans(lines: [Str], scene: fn()) {
+fn ban_record(lines: [Str]) -> Files {
   bans: [Str] = [
     "2027-06-01 reading lake 40",
     "2027-06-01 declare north watch",
@@ -523,23 +527,27 @@ fn with_bans(lines: [Str], scene: fn()) {
     "2027-06-01 declare south watch",
     "2027-06-01 notice south watch",
   ]
-  text = (bans + lines).join("\n")
-  files: [(Str, [u8])] = [("plan", two_zone_plan.bytes), ("events", text.bytes)]
-  scenarios.run(main, autostart: false, files: files, scene)
+  [("plan", two_zone_plan), ("events", (bans + lines).join("\n"))]
 }
 
-fn club_status(june: time.Day, options: Str = "--zone north") -> Text {
-  printed("status plan events --on 2027-06-{june} --holder club {options}")
-}
+const unnamed = " (not yet named in any exemption in this zone)"
 
-fn club_page(zone: Str, june: time.Day, lawns: Str, pools: Str) -> Text {
+// What `status` prints for one zone of a `ban_record`. `note` follows the holder in the heading.
+fn ban_page(
+  june: time.Day,
+  zone: Str = "north",
+  holder: Str = "club",
+  note: Str = "",
+  lawns: Str = "BANNED",
+  pools: Str = "BANNED",
+) -> Text {
   """
     Zone {zone} on 2027-06-{june}
       recommended  watch
       declared     watch
       enforceable  watch
 
-    Uses for club
+    Uses for {holder}{note}
       lawns  {lawns}
       pools  {pools}
 
@@ -556,14 +564,18 @@ fn club_page(zone: Str, june: time.Day, lawns: Str, pools: Str) -> Text {
 
 fn through(month_day: Str) -> Text { "allowed by an exemption through 2027-{month_day}" }
 
+const club_status = "status plan events --holder club"
 const club_lawns = "2027-06-10 exempt north lawns through 2027-07-31 for club"
 const club_lawns_cut = "2027-06-20 shorten north lawns through 2027-06-25 for club"
 
 test "status shows an exemption's new last day, from the date of the decision" with scenarios {
-  with_bans([club_lawns, club_lawns_cut], () => {
-    expect club_status(19) == club_page("north", 19, through("07-31"), "BANNED")
-    expect club_status(20) == club_page("north", 20, through("06-25"), "BANNED")
-    expect club_status(25) == club_page("north", 25, through("06-25"), "BANNED")
+  with_files(ban_record([club_lawns, club_lawns_cut]), () => {
+    expect printed("{club_status} --zone north --on 2027-06-19")
+      == ban_page(19, lawns: through("07-31"))
+    expect printed("{club_status} --zone north --on 2027-06-20")
+      == ban_page(20, lawns: through("06-25"))
+    expect printed("{club_status} --zone north --on 2027-06-25")
+      == ban_page(25, lawns: through("06-25"))
   })
 }
 
@@ -574,10 +586,10 @@ test "a shortening ends the exemption of its own use and zone" with scenarios {
     "2027-06-10 exempt south lawns through 2027-07-31 for club",
     club_lawns_cut,
   ]
-  with_bans(lines, () => {
-    north = club_page("north", 26, "BANNED", through("07-31"))
-    south = club_page("south", 26, through("07-31"), "BANNED")
-    expect club_status(26, "") == "{north}\n{south}"
+  with_files(ban_record(lines), () => {
+    north = ban_page(26, pools: through("07-31"))
+    south = ban_page(26, zone: "south", lawns: through("07-31"))
+    expect printed("{club_status} --on 2027-06-26") == "{north}\n{south}"
   })
 }
 
@@ -590,8 +602,9 @@ test "a holder's exemption and everyone's are shortened separately" with scenari
     "2027-06-20 shorten north lawns through 2027-06-20",
     "2027-06-20 shorten north pools through 2027-06-20 for club",
   ]
-  with_bans(lines, () => {
-    expect club_status(21) == club_page("north", 21, through("06-30"), through("07-31"))
+  with_files(ban_record(lines), () => {
+    expect printed("{club_status} --zone north --on 2027-06-21")
+      == ban_page(21, lawns: through("06-30"), pools: through("07-31"))
   })
 }
 
@@ -605,8 +618,9 @@ test "the earliest last day stands, in any order of lines" with scenarios {
     "2027-06-10 exempt north pools through 2027-06-30 for club",
     "2027-06-15 shorten north pools through 2027-07-31 for club",
   ]
-  with_bans(if each(false, true) { lines.reversed() } else { copy lines }, () => {
-    expect club_status(22) == club_page("north", 22, through("06-23"), through("06-30"))
+  with_files(ban_record(if each(false, true) { lines.reversed() } else { copy lines }), () => {
+    expect printed("{club_status} --zone north --on 2027-06-22")
+      == ban_page(22, lawns: through("06-23"), pools: through("06-30"))
   })
 }
 
@@ -619,16 +633,17 @@ test "a shortening leaves a later exemption alone, and revives no ended one" wit
     "2027-06-20 exempt north pools through 2027-07-31 for club",
     "2027-06-24 shorten north pools through 2027-06-30 for club",
   ]
-  with_bans(lines, () => {
-    expect club_status(26) == club_page("north", 26, through("07-10"), "BANNED")
+  with_files(ban_record(lines), () => {
+    expect printed("{club_status} --zone north --on 2027-06-26")
+      == ban_page(26, lawns: through("07-10"))
   })
 }
 
 test "a shortening may be in an earlier file, and changes no history or gap" with scenarios {
-  with_bans([club_lawns], () => {
+  with_files(ban_record([club_lawns]), () => {
     write_file("cuts", club_lawns_cut)
     expect printed("status plan cuts events --on 2027-06-26 --holder club --zone north")
-      == club_page("north", 26, "BANNED", "BANNED")
+      == ban_page(26)
     command = each("history", "gaps")
     expect printed("{command} plan cuts events --through 2027-06-30")
       == printed("{command} plan events --through 2027-06-30")
@@ -636,10 +651,13 @@ test "a shortening may be in an earlier file, and changes no history or gap" wit
 }
 
 test "a shortening can't end before its own date" with scenarios {
-  with_bans([club_lawns, "2027-06-20 shorten north lawns through 2027-06-19 for club"], () => {
-    expect run_command("status plan events --on 2027-06-26")
-      == refused(1, "events:7: the new last day is before the date of this decision")
-  })
+  with_files(
+    ban_record([club_lawns, "2027-06-20 shorten north lawns through 2027-06-19 for club"]),
+    () => {
+      expect run_command("status plan events --on 2027-06-26")
+        == refused(1, "events:7: the new last day is before the date of this decision")
+    },
+  )
 }
 
 const stray_message = "no exemption with this zone, use and holder includes this date"
@@ -650,7 +668,7 @@ test "a misspelled holder is refused, even if everyone is exempt" with scenarios
     "2027-06-10 exempt north lawns through 2027-07-31",
     "2027-06-20 shorten north lawns through 2027-06-25 for clubb",
   ]
-  with_bans(lines, () => {
+  with_files(ban_record(lines), () => {
     expect run_command("status plan events --on 2027-06-26")
       == refused(1, "events:8: {stray_message}")
   })
@@ -662,7 +680,7 @@ test "a shortening that falls between two exemptions is refused" with scenarios 
     "2027-06-21 exempt north lawns through 2027-07-31 for club",
     club_lawns_cut,
   ]
-  with_bans(lines, () => {
+  with_files(ban_record(lines), () => {
     expect run_command("{each("history", "gaps")} plan events --through 2027-06-26")
       == refused(1, "events:8: {stray_message}")
   })
@@ -670,14 +688,14 @@ test "a shortening that falls between two exemptions is refused" with scenarios 
 
 test "an invisible character in a line's holder is refused" with scenarios {
   hidden = each("\u{200b}", "\u{feff}", "\u{2060}", "\u{200c}", "\u{ad}")
-  with_bans(["{each(club_lawns, club_lawns_cut)}{hidden}"], () => {
+  with_files(ban_record(["{each(club_lawns, club_lawns_cut)}{hidden}"]), () => {
     expect run_command("status plan events --on 2027-06-23 --holder club")
       == refused(1, "events:6: the holder has a hidden space or a control character in it")
   })
 }
 
 test "an invisible character in --holder is refused" with scenarios {
-  with_bans([club_lawns], () => {
+  with_files(ban_record([club_lawns]), () => {
     result = run_command("status plan events --on 2027-06-23 --holder cl\u{ad}ub")
     expect result.exit_code == 2 and result.stdout == ""
     expect result.stderr.contains("--holder") and result.stderr.contains("must be a single word")
@@ -689,7 +707,7 @@ test "--holder can't hold any invisible character" {
 }
 
 test "an invisible character in a plan's name is refused" with scenarios {
-  with_bans([], () => {
+  with_files(ban_record([]), () => {
     write_file("plan", two_zone_plan.replace("south", "sou\u{2060}th"))
     write_file("events", "2027-06-01 reading lake 40\n")
     expect run_command("history plan events --through 2027-06-23")
@@ -698,27 +716,26 @@ test "an invisible character in a plan's name is refused" with scenarios {
 }
 
 test "a file may start with a byte order mark, and a holder may have an accent" with scenarios {
-  with_bans([], () => {
+  with_files(ban_record([]), () => {
     write_file("plan", "\u{feff}{two_zone_plan}")
-    write_file("marked", "\u{feff}{club_lawns.replace("club", "café")}\n")
+    write_file("marked", "\u{feff}2027-06-10 exempt north lawns through 2027-07-31 for café\n")
     expect printed("status plan events marked --on 2027-06-10 --zone north --holder café")
-      == club_page("north", 10, through("07-31"), "BANNED").replace("club", "café")
+      == ban_page(10, holder: "café", lawns: through("07-31"))
   })
 }
 
-const unnamed = " (not yet named in any exemption in this zone)"
-
 test "a mistyped holder is pointed out, even beside an exemption for everyone" with scenarios {
-  with_bans([club_lawns, "2027-06-10 exempt north pools through 2027-06-30"], () => {
+  with_files(ban_record([club_lawns, "2027-06-10 exempt north pools through 2027-06-30"]), () => {
     expect printed("status plan events --on 2027-06-23 --zone north --holder Club")
-      == club_page("north", 23, "BANNED", through("06-30")).replace("club", "Club{unnamed}")
+      == ban_page(23, holder: "Club", note: unnamed, pools: through("06-30"))
   })
 }
 
 test "a holder whose accent is typed another way is pointed out" with scenarios {
-  with_bans([club_lawns.replace("club", "caf\u{e9}")], () => {
+  line = "2027-06-10 exempt north lawns through 2027-07-31 for caf\u{e9}"
+  with_files(ban_record([line]), () => {
     expect printed("status plan events --on 2027-06-23 --zone north --holder cafe\u{301}")
-      == club_page("north", 23, "BANNED", "BANNED").replace("club", "cafe\u{301}{unnamed}")
+      == ban_page(23, holder: "cafe\u{301}", note: unnamed)
   })
 }
 
@@ -727,10 +744,10 @@ test "an ended exemption names its holder, and a later one doesn't yet" with sce
     "2027-06-10 exempt north lawns through 2027-06-12 for club",
     "2027-06-24 exempt south lawns through 2027-07-31 for club",
   ]
-  with_bans(lines, () => {
-    north = club_page("north", 23, "BANNED", "BANNED")
-    south = club_page("south", 23, "BANNED", "BANNED").replace("club", "club{unnamed}")
-    expect club_status(23, "") == "{north}\n{south}"
+  with_files(ban_record(lines), () => {
+    north = ban_page(23)
+    south = ban_page(23, zone: "south", note: unnamed)
+    expect printed("{club_status} --on 2027-06-23") == "{north}\n{south}"
   })
 }
 
@@ -759,8 +776,8 @@ test "a heading has its note exactly when the zone hasn't named the holder by th
   june: JuneDay,
 ) with scenarios {
   set_time_limit(120s)
-  with_bans([grants.map(grant => grant.lines()).join("")], () => {
-    page = club_status(june, "")
+  with_files(ban_record([grants.map(grant => grant.lines()).join("")]), () => {
+    page = printed("{club_status} --on 2027-06-{june}")
     headings = page.lines().filter(line => line.starts_with("Uses"))
     for index, zone in ZoneName.all {
       is_named =
@@ -777,21 +794,21 @@ const new_plan: [u8] = embed "../demo/new-plan.json"
 const new_council: [u8] = embed "../demo/new-council.txt"
 
 test "a ban that's added to the plan is enforced under the old notice" with scenarios {
-  with_demo(() => {
+  with_files(demo, () => {
     options = "--zone north --on 2027-06-{each(16, 23)}"
-    expect status(options).contains("gardens      allowed\n")
+    expect printed("{demo_status} {options}").contains("gardens      allowed\n")
     write_file("plan", new_plan)
-    expect status(options).contains("gardens      BANNED\n")
+    expect printed("{demo_status} {options}").contains("gardens      BANNED\n")
   })
 }
 
 test "with a new record, a new ban gets its notice, and no old ban lapses" with scenarios {
-  with_demo(() => {
+  with_files(demo, () => {
     write_file("new-plan", new_plan)
     write_file("new-council", new_council)
     for june in 23..=30 {
       options = "--zone north --on 2027-06-{june} --holder bowling-club"
-      before = status(options)
+      before = printed("{demo_status} {options}")
       after = printed("status new-plan readings new-council {options}")
       match june {
         23 | 24 => {
@@ -815,18 +832,18 @@ test "an added source brings back an old drought, unless the record leaves it ou
     past.add("{time.Date.from_day_number(day)} reading millbrook {storage}\n")
   }
 
-  with_demo(() => {
+  with_files(demo, () => {
     write_file("past", past)
     options = "--zone harbor --on 2027-06-03"
-    expect status("past {options}").contains("recommended  normal\n")
+    expect printed("{demo_status} past {options}").contains("recommended  normal\n")
     write_file("plan", demo_plan.replace(`["millbrook"]`, `["millbrook", "highland"]`))
-    expect status("past {options}").contains("recommended  emergency\n")
-    expect status(options).contains("recommended  normal\n")
+    expect printed("{demo_status} past {options}").contains("recommended  emergency\n")
+    expect printed("{demo_status} {options}").contains("recommended  normal\n")
   })
 }
 
 test "removing a source erases the storage stages that it caused" with scenarios {
-  with_demo(() => {
+  with_files(demo, () => {
     write_file("plan", demo_plan.replace(`["highland", "millbrook"]`, `["millbrook"]`))
     page = printed("history plan readings council --zone north --through 2027-06-30")
     storage = page.lines()[2..].map(row => row.words().list()[1])
@@ -844,7 +861,7 @@ test "an option that's given twice is named and refused, even with the same valu
     ("gaps", "--through", "2027-06-23", "2027-06-24"),
     ("gaps", "--zone", "north", "south"),
   ]
-  with_bans([], () => {
+  with_files(ban_record([]), () => {
     for (command, option, first, other) in cases {
       for again in ["{option} {other}", "{option} {first}", "{option}={other}"] {
         result = run_command("{command} {option} {first} plan events {again}")
