@@ -1,27 +1,29 @@
-// These tests run the real main on a simulated machine.
+// These tests, and those in command/, run the real main on a simulated machine.
 import server/scenarios { CommandResult, run_command, start_command, write_file }
 import ./samples { invisible_chars }
+import ./command/records {
+  ban_page, ban_record, club_lawns, club_lawns_cut, club_status, demo, demo_plan, demo_readings,
+  demo_status, gap_plan, gap_record, patchy_lake, readings_from, through, two_zone_plan, unnamed,
+}
 
 // Each file's name and contents.
-type Files = List<(Text, Text)>
+pub type Files = List<(Text, Text)>
 
-fn with_files(files: Files, scene: fn()) {
+pub fn with_files(files: Files, scene: fn()) {
   disk = files.map(((name, contents)) => (name[..], contents.bytes))
   scenarios.run(main, autostart: false, files: disk, scene)
 }
 
 // Runs a command that should succeed.
-fn printed(command: Str) -> Text {
+pub fn printed(command: Str) -> Text {
   result = run_command(command)
   expect result.exit_code == 0 and result.stderr == ""
   result.stdout
 }
 
-const demo_plan: Str = embed "../demo/plan.json"
-const demo_readings: Str = embed "../demo/readings.txt"
-const demo_council: Str = embed "../demo/council.txt"
-const demo: Files = [("plan", demo_plan), ("readings", demo_readings), ("council", demo_council)]
-const demo_status = "status plan readings council"
+pub fn refused(exit_code: u8, message: Str) -> CommandResult {
+  CommandResult { exit_code, stderr: "drought: {message}\n" }
+}
 
 test "status shows a zone's stages, uses and triggers, and what easing needs" with scenarios {
   with_files(demo, () => {
@@ -189,10 +191,6 @@ test "a later file corrects an earlier one" with scenarios {
   })
 }
 
-fn refused(exit_code: u8, message: Str) -> CommandResult {
-  CommandResult { exit_code, stderr: "drought: {message}\n" }
-}
-
 test "a mistake in the plan or the events is placed, and nothing is reported" with scenarios {
   with_files(demo, () => {
     write_file("bad", "# A comment\n\n2027-06-01 reading highland\n")
@@ -251,37 +249,6 @@ test "--holder has to be a name that an exemption could have" with scenarios {
     expect result.stderr.contains("--holder") and result.stderr.contains("must be a single word")
   })
 }
-
-const gap_plan = """
-  \{"trigger_days": 1, "recovery_days": 3, "notice_days": 1, "gap_days": \{"lake": 2, "well": 3},
-   "uses": ["lawns", "pools"],
-   "stages": [\{"name": "watch", "bans": ["lawns"]}, \{"name": "warning", "bans": ["pools"]}],
-   "sources": \{
-     "lake": [\{"from": "01-01", "below": \{"watch": 60, "warning": 40}},
-              \{"from": "07-01", "below": \{"watch": 70, "warning": 50}}],
-     "well": [\{"from": "01-01", "below": \{"watch": 30, "warning": 20}}]},
-   "zones": \{"town": ["lake", "well"], "farms": ["well"]}}
-  """
-
-// Each source has a word for each day, from that day of June on. A dash is a missing reading.
-fn readings_from(june: time.Day, lake: Str, well: Str) -> Text {
-  first_day = time.Date { year: 2027, month: 6, day: june }.day_number()
-  var lines = ""
-  for (source, words) in [("lake", lake), ("well", well)] {
-    for index, storage in words.words().list() {
-      date = time.Date.from_day_number(first_day + index)
-      if storage != "-" { lines.add("{date} reading {source} {storage}\n") }
-    }
-  }
-
-  lines
-}
-
-fn patchy_lake() -> Text {
-  readings_from(2, "35 45 45 - - - - 45 - - -", "50 50 50 - - 50 50 50 50 50 50")
-}
-
-fn gap_record(take events: Text) -> Files { [("plan", gap_plan), ("events", events)] }
 
 test "history eases across short gaps" with scenarios {
   lines = readings_from(2, "35 65 65 - - 65 65 65 65 65", "50 50 50 - - 50 50 - 50 50")
@@ -511,63 +478,6 @@ test "gaps fails as history does" with scenarios {
   })
 }
 
-const two_zone_plan = """
-  \{"trigger_days": 1, "recovery_days": 3, "notice_days": 2, "uses": ["lawns", "pools"],
-   "stages": [\{"name": "watch", "bans": ["lawns", "pools"]}],
-   "sources": \{"lake": [\{"from": "01-01", "below": \{"watch": 50}}]},
-   "zones": \{"north": ["lake"], "south": ["lake"]}}
-  """
-
-// Both uses are banned in both zones from June 3. The given lines start at line 6.
-fn ban_record(lines: [Str]) -> Files {
-  bans: [Str] = [
-    "2027-06-01 reading lake 40",
-    "2027-06-01 declare north watch",
-    "2027-06-01 notice north watch",
-    "2027-06-01 declare south watch",
-    "2027-06-01 notice south watch",
-  ]
-  [("plan", two_zone_plan), ("events", (bans + lines).join("\n"))]
-}
-
-const unnamed = " (not yet named in any exemption in this zone)"
-
-// What `status` prints for one zone of a `ban_record`. `note` follows the holder in the heading.
-fn ban_page(
-  june: time.Day,
-  zone: Str = "north",
-  holder: Str = "club",
-  note: Str = "",
-  lawns: Str = "BANNED",
-  pools: Str = "BANNED",
-) -> Text {
-  """
-    Zone {zone} on 2027-06-{june}
-      recommended  watch
-      declared     watch
-      enforceable  watch
-
-    Uses for {holder}{note}
-      lawns  {lawns}
-      pools  {pools}
-
-    Triggers
-      lake not read since 2027-06-01, at 40  watch below 50  held 1 day
-
-    Easing from watch to normal
-      recovery  0 of 3 days
-      earliest  2027-06-{june + 3}
-      needs     lake read daily at 50 or more from 2027-06-{june + 1}
-
-    """
-}
-
-fn through(month_day: Str) -> Text { "allowed by an exemption through 2027-{month_day}" }
-
-const club_status = "status plan events --holder club"
-const club_lawns = "2027-06-10 exempt north lawns through 2027-07-31 for club"
-const club_lawns_cut = "2027-06-20 shorten north lawns through 2027-06-25 for club"
-
 test "status shows an exemption's new last day, from the date of the decision" with scenarios {
   with_files(ban_record([club_lawns, club_lawns_cut]), () => {
     expect printed("{club_status} --zone north --on 2027-06-19")
@@ -651,13 +561,11 @@ test "a shortening may be in an earlier file, and changes no history or gap" wit
 }
 
 test "a shortening can't end before its own date" with scenarios {
-  with_files(
-    ban_record([club_lawns, "2027-06-20 shorten north lawns through 2027-06-19 for club"]),
-    () => {
-      expect run_command("status plan events --on 2027-06-26")
-        == refused(1, "events:7: the new last day is before the date of this decision")
-    },
-  )
+  backward = "2027-06-20 shorten north lawns through 2027-06-19 for club"
+  with_files(ban_record([club_lawns, backward]), () => {
+    expect run_command("status plan events --on 2027-06-26")
+      == refused(1, "events:7: the new last day is before the date of this decision")
+  })
 }
 
 const stray_message = "no exemption with this zone, use and holder includes this date"
@@ -786,68 +694,6 @@ test "a heading has its note exactly when the zone hasn't named the holder by th
     }
 
     expect printed("status plan events --on 2027-06-{june}").count("\nUses\n") == 2
-  })
-}
-
-// The next tests follow "Changing the plan" in README.md.
-const new_plan: [u8] = embed "../demo/new-plan.json"
-const new_council: [u8] = embed "../demo/new-council.txt"
-
-test "a ban that's added to the plan is enforced under the old notice" with scenarios {
-  with_files(demo, () => {
-    options = "--zone north --on 2027-06-{each(16, 23)}"
-    expect printed("{demo_status} {options}").contains("gardens      allowed\n")
-    write_file("plan", new_plan)
-    expect printed("{demo_status} {options}").contains("gardens      BANNED\n")
-  })
-}
-
-test "with a new record, a new ban gets its notice, and no old ban lapses" with scenarios {
-  with_files(demo, () => {
-    write_file("new-plan", new_plan)
-    write_file("new-council", new_council)
-    for june in 23..=30 {
-      options = "--zone north --on 2027-06-{june} --holder bowling-club"
-      before = printed("{demo_status} {options}")
-      after = printed("status new-plan readings new-council {options}")
-      match june {
-        23 | 24 => {
-          expect before.contains("pools        BANNED\n  gardens      allowed\n")
-          expect after.contains("pools        allowed for now: banned from 2027-06-25\n")
-          expect after.contains("gardens      allowed for now: banned from 2027-06-25\n")
-        }
-        25..=27 => expect after == before.replace("gardens      allowed", "gardens      BANNED")
-        else => expect after == before
-      }
-    }
-  })
-}
-
-test "an added source brings back an old drought, unless the record leaves it out" with scenarios {
-  first = time.Date { year: 2020, month: 7, day: 1 }.day_number()
-  last = time.Date { year: 2027, month: 5, day: 31 }.day_number()
-  var past = ""
-  for day in first..=last {
-    storage = if day < first + 2 { 10 } else { 90 }
-    past.add("{time.Date.from_day_number(day)} reading millbrook {storage}\n")
-  }
-
-  with_files(demo, () => {
-    write_file("past", past)
-    options = "--zone harbor --on 2027-06-03"
-    expect printed("{demo_status} past {options}").contains("recommended  normal\n")
-    write_file("plan", demo_plan.replace(`["millbrook"]`, `["millbrook", "highland"]`))
-    expect printed("{demo_status} past {options}").contains("recommended  emergency\n")
-    expect printed("{demo_status} {options}").contains("recommended  normal\n")
-  })
-}
-
-test "removing a source erases the storage stages that it caused" with scenarios {
-  with_files(demo, () => {
-    write_file("plan", demo_plan.replace(`["highland", "millbrook"]`, `["millbrook"]`))
-    page = printed("history plan readings council --zone north --through 2027-06-30")
-    storage = page.lines()[2..].map(row => row.words().list()[1])
-    expect storage.size > 0 and storage.all(stage => stage == "normal")
   })
 }
 
