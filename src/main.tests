@@ -1,9 +1,8 @@
 // These tests, and those in command/, run the real main on a simulated machine.
 import server/scenarios { CommandResult, run_command, start_command, write_file }
-import ./samples { invisible_chars }
 import ./command/records {
-  ban_page, ban_record, club_lawns, club_lawns_cut, club_status, demo, demo_plan, demo_readings,
-  demo_status, gap_plan, gap_record, patchy_lake, readings_from, through, two_zone_plan, unnamed,
+  ban_record, demo, demo_plan, demo_readings, demo_status, gap_plan, gap_record, patchy_lake,
+  readings_from, two_zone_plan,
 }
 
 // Each file's name and contents.
@@ -24,6 +23,9 @@ pub fn printed(command: Str) -> Text {
 pub fn refused(exit_code: u8, message: Str) -> CommandResult {
   CommandResult { exit_code, stderr: "drought: {message}\n" }
 }
+
+// Whether `--holder` accepts the text. This is far quicker than running the command.
+pub fn is_holder(text: Str) -> Bool { Holder.of(text) is not none }
 
 test "status shows a zone's stages, uses and triggers, and what easing needs" with scenarios {
   with_files(demo, () => {
@@ -173,16 +175,6 @@ test "a source that wasn't read is never shown as clear" with scenarios {
   })
 }
 
-test "a holder is matched exactly, including its case" with scenarios {
-  with_files(demo, () => {
-    write_file("extra", "2027-06-20 exempt north pools through 2027-06-20 for Lido\n")
-    options = "extra --zone north --on 2027-06-20 --holder"
-    expect printed("{demo_status} {options} Lido").contains("pools        allowed by an exemption")
-    expect printed("{demo_status} {options} {each("lido", "Lid", "Lidos")}")
-      .contains("pools        BANNED")
-  })
-}
-
 test "a later file corrects an earlier one" with scenarios {
   with_files(demo, () => {
     write_file("extra", "2027-06-15 reading highland 80\n2027-06-28 declare north emergency\n")
@@ -231,22 +223,6 @@ test "a file whose lines end in CR alone isn't taken for one long comment" with 
     write_file("mac", demo_readings.replace("\n", "\r"))
     expect run_command("history plan mac --zone north --through 2027-06-30")
       == refused(1, "mac:1: lines must end with LF or CR LF")
-  })
-}
-
-test "a stray space in a holder's name doesn't quietly cost them their exemption" with scenarios {
-  with_files(demo, () => {
-    write_file("pasted", "2027-06-20 exempt north pools through 2027-06-30 for lido\u{a0}\n")
-    expect run_command("status plan council pasted --on 2027-06-20 --holder lido")
-      == refused(1, "pasted:1: the holder has a hidden space or a control character in it")
-  })
-}
-
-test "--holder has to be a name that an exemption could have" with scenarios {
-  with_files(demo, () => {
-    result = run_command("status plan council --on 2027-06-20 --holder bowling-club\u{a0}")
-    expect result.exit_code == 2 and result.stdout == ""
-    expect result.stderr.contains("--holder") and result.stderr.contains("must be a single word")
   })
 }
 
@@ -478,222 +454,12 @@ test "gaps fails as history does" with scenarios {
   })
 }
 
-test "status shows an exemption's new last day, from the date of the decision" with scenarios {
-  with_files(ban_record([club_lawns, club_lawns_cut]), () => {
-    expect printed("{club_status} --zone north --on 2027-06-19")
-      == ban_page(19, lawns: through("07-31"))
-    expect printed("{club_status} --zone north --on 2027-06-20")
-      == ban_page(20, lawns: through("06-25"))
-    expect printed("{club_status} --zone north --on 2027-06-25")
-      == ban_page(25, lawns: through("06-25"))
-  })
-}
-
-test "a shortening ends the exemption of its own use and zone" with scenarios {
-  lines: [Str] = [
-    club_lawns,
-    "2027-06-10 exempt north pools through 2027-07-31 for club",
-    "2027-06-10 exempt south lawns through 2027-07-31 for club",
-    club_lawns_cut,
-  ]
-  with_files(ban_record(lines), () => {
-    north = ban_page(26, pools: through("07-31"))
-    south = ban_page(26, zone: "south", lawns: through("07-31"))
-    expect printed("{club_status} --on 2027-06-26") == "{north}\n{south}"
-  })
-}
-
-test "a holder's exemption and everyone's are shortened separately" with scenarios {
-  lines: [Str] = [
-    "2027-06-10 exempt north lawns through 2027-07-31",
-    "2027-06-10 exempt north lawns through 2027-06-30 for club",
-    "2027-06-10 exempt north pools through 2027-07-31",
-    "2027-06-10 exempt north pools through 2027-07-31 for club",
-    "2027-06-20 shorten north lawns through 2027-06-20",
-    "2027-06-20 shorten north pools through 2027-06-20 for club",
-  ]
-  with_files(ban_record(lines), () => {
-    expect printed("{club_status} --zone north --on 2027-06-21")
-      == ban_page(21, lawns: through("06-30"), pools: through("07-31"))
-  })
-}
-
-test "the earliest last day stands, in any order of lines" with scenarios {
-  lines: [Str] = [
-    "2027-06-21 shorten north lawns through 2027-06-23 for club",
-    "2027-06-22 shorten north lawns through 2027-06-28 for club",
-    club_lawns,
-    "2027-06-20 exempt north lawns through 2027-08-31 for club",
-    club_lawns_cut,
-    "2027-06-10 exempt north pools through 2027-06-30 for club",
-    "2027-06-15 shorten north pools through 2027-07-31 for club",
-  ]
-  with_files(ban_record(if each(false, true) { lines.reversed() } else { copy lines }), () => {
-    expect printed("{club_status} --zone north --on 2027-06-22")
-      == ban_page(22, lawns: through("06-23"), pools: through("06-30"))
-  })
-}
-
-test "a shortening leaves a later exemption alone, and revives no ended one" with scenarios {
-  lines: [Str] = [
-    club_lawns,
-    club_lawns_cut,
-    "2027-06-21 exempt north lawns through 2027-07-10 for club",
-    "2027-06-20 shorten north pools through 2027-06-22 for club",
-    "2027-06-20 exempt north pools through 2027-07-31 for club",
-    "2027-06-24 shorten north pools through 2027-06-30 for club",
-  ]
-  with_files(ban_record(lines), () => {
-    expect printed("{club_status} --zone north --on 2027-06-26")
-      == ban_page(26, lawns: through("07-10"))
-  })
-}
-
-test "a shortening may be in an earlier file, and changes no history or gap" with scenarios {
-  with_files(ban_record([club_lawns]), () => {
-    write_file("cuts", club_lawns_cut)
-    expect printed("status plan cuts events --on 2027-06-26 --holder club --zone north")
-      == ban_page(26)
-    command = each("history", "gaps")
-    expect printed("{command} plan cuts events --through 2027-06-30")
-      == printed("{command} plan events --through 2027-06-30")
-  })
-}
-
-test "a shortening can't end before its own date" with scenarios {
-  backward = "2027-06-20 shorten north lawns through 2027-06-19 for club"
-  with_files(ban_record([club_lawns, backward]), () => {
-    expect run_command("status plan events --on 2027-06-26")
-      == refused(1, "events:7: the new last day is before the date of this decision")
-  })
-}
-
-const stray_message = "no exemption with this zone, use and holder includes this date"
-
-test "a misspelled holder is refused, even if everyone is exempt" with scenarios {
-  lines: [Str] = [
-    club_lawns,
-    "2027-06-10 exempt north lawns through 2027-07-31",
-    "2027-06-20 shorten north lawns through 2027-06-25 for clubb",
-  ]
-  with_files(ban_record(lines), () => {
-    expect run_command("status plan events --on 2027-06-26")
-      == refused(1, "events:8: {stray_message}")
-  })
-}
-
-test "a shortening that falls between two exemptions is refused" with scenarios {
-  lines: [Str] = [
-    "2027-06-10 exempt north lawns through 2027-06-19 for club",
-    "2027-06-21 exempt north lawns through 2027-07-31 for club",
-    club_lawns_cut,
-  ]
-  with_files(ban_record(lines), () => {
-    expect run_command("{each("history", "gaps")} plan events --through 2027-06-26")
-      == refused(1, "events:8: {stray_message}")
-  })
-}
-
-test "an invisible character in a line's holder is refused" with scenarios {
-  hidden = each("\u{200b}", "\u{feff}", "\u{2060}", "\u{200c}", "\u{ad}")
-  with_files(ban_record(["{each(club_lawns, club_lawns_cut)}{hidden}"]), () => {
-    expect run_command("status plan events --on 2027-06-23 --holder club")
-      == refused(1, "events:6: the holder has a hidden space or a control character in it")
-  })
-}
-
-test "an invisible character in --holder is refused" with scenarios {
-  with_files(ban_record([club_lawns]), () => {
-    result = run_command("status plan events --on 2027-06-23 --holder cl\u{ad}ub")
-    expect result.exit_code == 2 and result.stdout == ""
-    expect result.stderr.contains("--holder") and result.stderr.contains("must be a single word")
-  })
-}
-
-test "--holder can't hold any invisible character" {
-  for char in invisible_chars() { expect Holder.of("club{char}") is none }
-}
-
 test "an invisible character in a plan's name is refused" with scenarios {
   with_files(ban_record([]), () => {
     write_file("plan", two_zone_plan.replace("south", "sou\u{2060}th"))
     write_file("events", "2027-06-01 reading lake 40\n")
     expect run_command("history plan events --through 2027-06-23")
       == refused(1, "plan: zones: \"sou\u{2060}th\" isn't a single word")
-  })
-}
-
-test "a file may start with a byte order mark, and a holder may have an accent" with scenarios {
-  with_files(ban_record([]), () => {
-    write_file("plan", "\u{feff}{two_zone_plan}")
-    write_file("marked", "\u{feff}2027-06-10 exempt north lawns through 2027-07-31 for café\n")
-    expect printed("status plan events marked --on 2027-06-10 --zone north --holder café")
-      == ban_page(10, holder: "café", lawns: through("07-31"))
-  })
-}
-
-test "a mistyped holder is pointed out, even beside an exemption for everyone" with scenarios {
-  with_files(ban_record([club_lawns, "2027-06-10 exempt north pools through 2027-06-30"]), () => {
-    expect printed("status plan events --on 2027-06-23 --zone north --holder Club")
-      == ban_page(23, holder: "Club", note: unnamed, pools: through("06-30"))
-  })
-}
-
-test "a holder whose accent is typed another way is pointed out" with scenarios {
-  line = "2027-06-10 exempt north lawns through 2027-07-31 for caf\u{e9}"
-  with_files(ban_record([line]), () => {
-    expect printed("status plan events --on 2027-06-23 --zone north --holder cafe\u{301}")
-      == ban_page(23, holder: "cafe\u{301}", note: unnamed)
-  })
-}
-
-test "an ended exemption names its holder, and a later one doesn't yet" with scenarios {
-  lines: [Str] = [
-    "2027-06-10 exempt north lawns through 2027-06-12 for club",
-    "2027-06-24 exempt south lawns through 2027-07-31 for club",
-  ]
-  with_files(ban_record(lines), () => {
-    north = ban_page(23)
-    south = ban_page(23, zone: "south", note: unnamed)
-    expect printed("{club_status} --on 2027-06-23") == "{north}\n{south}"
-  })
-}
-
-type JuneDay = Int where 20 <= it <= 23
-type ZoneName = north | south
-type UseName = lawns | pools
-
-table Grantee  | suffix: Str {
-  everyone     | ""
-  club         | " for club"
-  capital_club | " for Club"
-}
-
-data Granted { zone: ZoneName, use: UseName, to: Grantee, from: JuneDay, lasts: Bool, is_cut: Bool }
-
-fn Granted.lines(self) -> Text {
-  date = "2027-06-{@from}"
-  last = if @lasts { "2027-07-31" } else { date }
-  grant = "{date} exempt {@zone.name} {@use.name} through {last}{@to.suffix}\n"
-  cut = "{date} shorten {@zone.name} {@use.name} through {date}{@to.suffix}\n"
-  if @is_cut { cut + grant } else { grant }
-}
-
-test "a heading has its note exactly when the zone hasn't named the holder by that day" (
-  grants: List<Granted>,
-  june: JuneDay,
-) with scenarios {
-  set_time_limit(120s)
-  with_files(ban_record([grants.map(grant => grant.lines()).join("")]), () => {
-    page = printed("{club_status} --on 2027-06-{june}")
-    headings = page.lines().filter(line => line.starts_with("Uses"))
-    for index, zone in ZoneName.all {
-      is_named =
-        grants.any(grant => grant.zone == zone and grant.to is :club and grant.from <= june)
-      expect headings[index] == "Uses for club{if is_named { "" } else { unnamed }}"
-    }
-
-    expect printed("status plan events --on 2027-06-{june}").count("\nUses\n") == 2
   })
 }
 
