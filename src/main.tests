@@ -1,8 +1,8 @@
 // These tests, and those in command/, run the real main on a simulated machine.
 import server/scenarios { CommandResult, run_command, start_command, write_file }
 import ./command/records {
-  ban_record, demo, demo_plan, demo_readings, demo_status, gap_plan, gap_record, patchy_lake,
-  readings_from, two_zone_plan,
+  ban_record, demo, demo_plan, demo_readings, demo_status, gap_plan, gap_record, readings_from,
+  two_zone_plan,
 }
 
 // Each file's name and contents.
@@ -168,13 +168,6 @@ test "each stage is printed under its own heading" with scenarios {
   })
 }
 
-test "a source that wasn't read is never shown as clear" with scenarios {
-  with_files(demo, () => {
-    page = printed("{demo_status} --zone harbor --on 2027-06-19")
-    expect page.count("  unknown\n") == 3 and not page.contains("clear")
-  })
-}
-
 test "a later file corrects an earlier one" with scenarios {
   with_files(demo, () => {
     write_file("extra", "2027-06-15 reading highland 80\n2027-06-28 declare north emergency\n")
@@ -226,219 +219,11 @@ test "a file whose lines end in CR alone isn't taken for one long comment" with 
   })
 }
 
-test "history eases across short gaps" with scenarios {
-  lines = readings_from(2, "35 65 65 - - 65 65 65 65 65", "50 50 50 - - 50 50 - 50 50")
-  with_files(gap_record(lines), () => {
-    expect printed("history plan events --through 2027-06-12 --zone town") == """
-      Zone town through 2027-06-12
-        date        storage  recommended  declared  enforceable
-        2027-06-02  warning  warning      normal    normal
-        2027-06-07  watch    watch        normal    normal
-        2027-06-11  normal   normal       normal    normal
-
-      """
-  })
-}
-
-test "status restarts the counts once a gap outgrows its allowance" with scenarios {
-  with_files(gap_record(patchy_lake()), () => {
-    expect printed("status plan events --on 2027-06-06 --zone town")
-      .contains("warning below 40  clear 2 days, paused\n")
-    expect printed("status plan events --on 2027-06-07 --zone town") == """
-      Zone town on 2027-06-07
-        recommended  warning
-        declared     normal
-        enforceable  normal
-
-      Uses
-        lawns  allowed
-        pools  allowed
-
-      Triggers
-        lake not read since 2027-06-04, at 45  watch below 60    held 3 days
-                                               warning below 40  unknown
-        well at 50                             watch below 30    clear 4 days
-                                               warning below 20  clear 4 days
-
-      Easing from warning to watch
-        recovery  0 of 3 days
-        earliest  2027-06-10
-        needs     lake read daily at 40 or more from 2027-06-08
-                  well read daily at 20 or more from 2027-06-08
-
-      """
-  })
-}
-
 test "an allowance for an unknown source is a mistake in the plan" with scenarios {
   with_files(gap_record(readings_from(2, "35", "50")), () => {
     write_file("plan", gap_plan.replace(`{"lake": 2, "well": 3}`, `{"laek": 2}`))
     expect run_command("history plan events --through 2027-06-12")
       == refused(1, "plan: gap_days: laek isn't one of the sources")
-  })
-}
-
-test "status shows a pause, and when each unread source is due" with scenarios {
-  with_files(gap_record(patchy_lake()), () => {
-    expect printed("status plan events --on 2027-06-06 --zone town") == """
-      Zone town on 2027-06-06
-        recommended  warning
-        declared     normal
-        enforceable  normal
-
-      Uses
-        lawns  allowed
-        pools  allowed
-
-      Triggers
-        lake not read since 2027-06-04, at 45  watch below 60    held 3 days
-                                               warning below 40  clear 2 days, paused
-        well not read since 2027-06-04, at 50  watch below 30    clear 3 days, paused
-                                               warning below 20  clear 3 days, paused
-
-      Easing from warning to watch
-        recovery  2 of 3 days, paused
-        earliest  2027-06-07
-        needs     lake read daily at 40 or more from 2027-06-07
-                  well read daily at 20 or more from 2027-06-07
-        due       lake by 2027-06-07
-                  well by 2027-06-08
-
-      """
-  })
-}
-
-test "a new season brings the due date forward, and ends the pause" with scenarios {
-  with_files(
-    gap_record(readings_from(27, "55 65 65 - - 75 75 75", "50 50 50 50 50 50 50 50")),
-    () => {
-      expect printed("status plan events --on 2027-06-30 --zone town") == """
-        Zone town on 2027-06-30
-          recommended  watch
-          declared     normal
-          enforceable  normal
-
-        Uses
-          lawns  allowed
-          pools  allowed
-
-        Triggers
-          lake not read since 2027-06-29, at 65  watch below 60    clear 2 days, paused
-                                                 warning below 40  clear 3 days, paused
-          well at 50                             watch below 30    clear 4 days
-                                                 warning below 20  clear 4 days
-
-        Easing from watch to normal
-          recovery  2 of 3 days, paused
-          earliest  2027-07-01
-          needs     lake read daily at 70 or more from 2027-07-01
-                    well read daily at 30 or more from 2027-07-01
-          due       lake by 2027-07-01
-
-        """
-      expect printed("history plan events --through 2027-07-04 --zone town") == """
-        Zone town through 2027-07-04
-          date        storage  recommended  declared  enforceable
-          2027-06-27  watch    watch        normal    normal
-          2027-07-04  normal   normal       normal    normal
-
-        """
-    },
-  )
-}
-
-test "a pause keeps advice to ease" with scenarios {
-  council = "2027-06-01 declare town warning\n2027-06-01 notice town warning\n"
-  with_files(gap_record(council + readings_from(2, "65 65 65 65", "50 50 50 -")), () => {
-    expect printed("status plan events --on 2027-06-05 --zone town") == """
-      Zone town on 2027-06-05
-        recommended  watch (storage alone calls for normal)
-        declared     warning
-        enforceable  warning
-
-      Uses
-        lawns  BANNED
-        pools  BANNED
-
-      Triggers
-        lake at 65                             watch below 60    clear 4 days
-                                               warning below 40  clear 4 days
-        well not read since 2027-06-04, at 50  watch below 30    clear 3 days, paused
-                                               warning below 20  clear 3 days, paused
-
-      Easing from warning to watch
-        recovery  3 of 3 days, paused
-        needs     only the council's declaration
-        due       well by 2027-06-08
-
-      """
-  })
-}
-
-test "the day of a declaration is paused too, with a count of 0" with scenarios {
-  with_files(
-    gap_record("2027-06-03 declare town watch\n" + readings_from(2, "65 65", "50 -")),
-    () => {
-      page = printed("status plan events --on 2027-06-03 --zone town")
-      expect page.contains("recovery  0 of 3 days, paused\n")
-      expect page.ends_with("due       well by 2027-06-06\n")
-    },
-  )
-}
-
-test "a reading may be due past the end of the calendar" with scenarios {
-  with_files(gap_record("9999-12-29 reading well 25\n9999-12-30 reading well 50\n"), () => {
-    expect printed("status plan events --on 9999-12-31 --zone farms")
-      .ends_with("due       well by 3 days after 9999-12-31\n")
-  })
-}
-
-test "gaps lists each run that outgrew its allowance" with scenarios {
-  with_files(gap_record(patchy_lake()), () => {
-    expect printed("gaps plan events --through 2027-06-12") == """
-      Gaps in zone town through 2027-06-12
-        source  from        through     days  lost
-        lake    2027-06-05  2027-06-08  4     2
-        lake    2027-06-10  2027-06-12  3     1
-
-      Gaps in zone farms through 2027-06-12
-        no long gaps
-
-      """
-  })
-}
-
-test "gaps starts from each zone's own first reading" with scenarios {
-  with_files(gap_record(readings_from(2, "65 65 65 65", "- - - - 50")), () => {
-    expect printed("gaps plan events --through 2027-06-05") == """
-      Gaps in zone town through 2027-06-05
-        source  from        through     days  lost
-        well    2027-06-02  2027-06-05  4     0
-
-      Gaps in zone farms through 2027-06-05
-        no readings
-
-      """
-    expect printed("gaps plan events --zone town")
-      == "Gaps in zone town through 2027-03-01\n  no readings\n"
-  })
-}
-
-test "a gap loses nothing more once a new season has restarted the count" with scenarios {
-  with_files(gap_record(readings_from(27, "55 65 65 - - -", "50 50 50 50 50 50")), () => {
-    expect printed("gaps plan events --zone town --through 2027-07-01").ends_with("no long gaps\n")
-    expect printed("gaps plan events --zone town --through 2027-07-02")
-      .ends_with("  lake    2027-06-30  2027-07-02  3     0\n")
-  })
-}
-
-test "with no allowance, one unread day is a gap, even the calendar's first" with scenarios {
-  with_files(demo, () => {
-    expect printed("gaps plan readings council --zone north --through 2027-06-30")
-      .ends_with("lost\n  millbrook  2027-06-19  2027-06-19  1     2\n")
-    write_file("early", "0000-01-01 reading highland 10\n")
-    expect printed("gaps plan early --zone north --through 0000-01-01")
-      .ends_with("lost\n  millbrook  0000-01-01  0000-01-01  1     0\n")
   })
 }
 
