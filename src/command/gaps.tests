@@ -1,10 +1,10 @@
 // The `gaps` report.
 import server/scenarios { write_file }
 import ../main { printed, with_files }
-import ./records { demo, gap_record, patchy_lake, readings_from }
+import ./records { demo, gap_plan, lake_source, patchy_lake, readings_from, record, town_plan }
 
 test "gaps lists each run that outgrew its allowance" with scenarios {
-  with_files(gap_record(patchy_lake()), () => {
+  with_files(record(gap_plan, patchy_lake()), () => {
     expect printed("gaps plan events --through 2027-06-12") == """
       Gaps in zone town through 2027-06-12
         source  from        through     days  lost
@@ -19,7 +19,7 @@ test "gaps lists each run that outgrew its allowance" with scenarios {
 }
 
 test "gaps starts from each zone's own first reading" with scenarios {
-  with_files(gap_record(readings_from(2, "65 65 65 65", "- - - - 50")), () => {
+  with_files(record(gap_plan, readings_from(2, "65 65 65 65", "- - - - 50")), () => {
     expect printed("gaps plan events --through 2027-06-05") == """
       Gaps in zone town through 2027-06-05
         source  from        through     days  lost
@@ -34,8 +34,26 @@ test "gaps starts from each zone's own first reading" with scenarios {
   })
 }
 
+test "gaps lists runs by their first days, whatever the order of the sources" with scenarios {
+  well = `"well": [{"from": "01-01", "below": {"watch": 30, "warning": 20, "emergency": 10}}]`
+  plan = town_plan("{lake_source}, {well}", `"town": ["lake", "well"], "farms": ["well"]`)
+  events = readings_from(2, "65 - 65 65", "- - - - 50")
+  with_files(record(plan, events), () => {
+    expect printed("gaps plan events --through 2027-06-05") == """
+      Gaps in zone town through 2027-06-05
+        source  from        through     days  lost
+        well    2027-06-02  2027-06-05  4     0
+        lake    2027-06-03  2027-06-03  1     0
+
+      Gaps in zone farms through 2027-06-05
+        no readings
+
+      """
+  })
+}
+
 test "a gap loses nothing more once a new season has restarted the count" with scenarios {
-  with_files(gap_record(readings_from(27, "55 65 65 - - -", "50 50 50 50 50 50")), () => {
+  with_files(record(gap_plan, readings_from(27, "55 65 65 - - -", "50 50 50 50 50 50")), () => {
     expect printed("gaps plan events --zone town --through 2027-07-01").ends_with("no long gaps\n")
     expect printed("gaps plan events --zone town --through 2027-07-02")
       .ends_with("  lake    2027-06-30  2027-07-02  3     0\n")

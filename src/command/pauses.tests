@@ -1,7 +1,7 @@
 // What `status` and `history` show while a source goes unread.
 import server/scenarios
 import ../main { printed, with_files }
-import ./records { demo, demo_status, gap_record, patchy_lake, readings_from }
+import ./records { demo, demo_status, gap_plan, patchy_lake, readings_from, record }
 
 test "a source that wasn't read is never shown as clear" with scenarios {
   with_files(demo, () => {
@@ -12,7 +12,7 @@ test "a source that wasn't read is never shown as clear" with scenarios {
 
 test "history eases across short gaps" with scenarios {
   lines = readings_from(2, "35 65 65 - - 65 65 65 65 65", "50 50 50 - - 50 50 - 50 50")
-  with_files(gap_record(lines), () => {
+  with_files(record(gap_plan, lines), () => {
     expect printed("history plan events --through 2027-06-12 --zone town") == """
       Zone town through 2027-06-12
         date        storage  recommended  declared  enforceable
@@ -25,7 +25,7 @@ test "history eases across short gaps" with scenarios {
 }
 
 test "status shows a pause, and when each unread source is due" with scenarios {
-  with_files(gap_record(patchy_lake()), () => {
+  with_files(record(gap_plan, patchy_lake()), () => {
     expect printed("status plan events --on 2027-06-06 --zone town") == """
       Zone town on 2027-06-06
         recommended  warning
@@ -55,7 +55,7 @@ test "status shows a pause, and when each unread source is due" with scenarios {
 }
 
 test "status restarts the counts once a gap outgrows its allowance" with scenarios {
-  with_files(gap_record(patchy_lake()), () => {
+  with_files(record(gap_plan, patchy_lake()), () => {
     expect printed("status plan events --on 2027-06-06 --zone town")
       .contains("warning below 40  clear 2 days, paused\n")
     expect printed("status plan events --on 2027-06-07 --zone town") == """
@@ -85,47 +85,45 @@ test "status restarts the counts once a gap outgrows its allowance" with scenari
 }
 
 test "a new season brings the due date forward, and ends the pause" with scenarios {
-  with_files(
-    gap_record(readings_from(27, "55 65 65 - - 75 75 75", "50 50 50 50 50 50 50 50")),
-    () => {
-      expect printed("status plan events --on 2027-06-30 --zone town") == """
-        Zone town on 2027-06-30
-          recommended  watch
-          declared     normal
-          enforceable  normal
+  lines = readings_from(27, "55 65 65 - - 75 75 75", "50 50 50 50 50 50 50 50")
+  with_files(record(gap_plan, lines), () => {
+    expect printed("status plan events --on 2027-06-30 --zone town") == """
+      Zone town on 2027-06-30
+        recommended  watch
+        declared     normal
+        enforceable  normal
 
-        Uses
-          lawns  allowed
-          pools  allowed
+      Uses
+        lawns  allowed
+        pools  allowed
 
-        Triggers
-          lake not read since 2027-06-29, at 65  watch below 60    clear 2 days, paused
-                                                 warning below 40  clear 3 days, paused
-          well at 50                             watch below 30    clear 4 days
-                                                 warning below 20  clear 4 days
+      Triggers
+        lake not read since 2027-06-29, at 65  watch below 60    clear 2 days, paused
+                                               warning below 40  clear 3 days, paused
+        well at 50                             watch below 30    clear 4 days
+                                               warning below 20  clear 4 days
 
-        Easing from watch to normal
-          recovery  2 of 3 days, paused
-          earliest  2027-07-01
-          needs     lake read daily at 70 or more from 2027-07-01
-                    well read daily at 30 or more from 2027-07-01
-          due       lake by 2027-07-01
+      Easing from watch to normal
+        recovery  2 of 3 days, paused
+        earliest  2027-07-01
+        needs     lake read daily at 70 or more from 2027-07-01
+                  well read daily at 30 or more from 2027-07-01
+        due       lake by 2027-07-01
 
-        """
-      expect printed("history plan events --through 2027-07-04 --zone town") == """
-        Zone town through 2027-07-04
-          date        storage  recommended  declared  enforceable
-          2027-06-27  watch    watch        normal    normal
-          2027-07-04  normal   normal       normal    normal
+      """
+    expect printed("history plan events --through 2027-07-04 --zone town") == """
+      Zone town through 2027-07-04
+        date        storage  recommended  declared  enforceable
+        2027-06-27  watch    watch        normal    normal
+        2027-07-04  normal   normal       normal    normal
 
-        """
-    },
-  )
+      """
+  })
 }
 
 test "a pause keeps advice to ease" with scenarios {
   council = "2027-06-01 declare town warning\n2027-06-01 notice town warning\n"
-  with_files(gap_record(council + readings_from(2, "65 65 65 65", "50 50 50 -")), () => {
+  with_files(record(gap_plan, council + readings_from(2, "65 65 65 65", "50 50 50 -")), () => {
     expect printed("status plan events --on 2027-06-05 --zone town") == """
       Zone town on 2027-06-05
         recommended  watch (storage alone calls for normal)
@@ -152,18 +150,16 @@ test "a pause keeps advice to ease" with scenarios {
 }
 
 test "the day of a declaration is paused too, with a count of 0" with scenarios {
-  with_files(
-    gap_record("2027-06-03 declare town watch\n" + readings_from(2, "65 65", "50 -")),
-    () => {
-      page = printed("status plan events --on 2027-06-03 --zone town")
-      expect page.contains("recovery  0 of 3 days, paused\n")
-      expect page.ends_with("due       well by 2027-06-06\n")
-    },
-  )
+  lines = "2027-06-03 declare town watch\n" + readings_from(2, "65 65", "50 -")
+  with_files(record(gap_plan, lines), () => {
+    page = printed("status plan events --on 2027-06-03 --zone town")
+    expect page.contains("recovery  0 of 3 days, paused\n")
+    expect page.ends_with("due       well by 2027-06-06\n")
+  })
 }
 
 test "a reading may be due past the end of the calendar" with scenarios {
-  with_files(gap_record("9999-12-29 reading well 25\n9999-12-30 reading well 50\n"), () => {
+  with_files(record(gap_plan, "9999-12-29 reading well 25\n9999-12-30 reading well 50\n"), () => {
     expect printed("status plan events --on 9999-12-31 --zone farms")
       .ends_with("due       well by 3 days after 9999-12-31\n")
   })

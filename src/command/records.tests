@@ -15,6 +15,22 @@ pub const demo: Files = [
 
 pub const demo_status = "status plan readings council"
 
+pub fn record(take plan: Text, take events: Text) -> Files { [("plan", plan), ("events", events)] }
+
+// A plan with three stages and no allowances. The arguments are its sources and zones, as JSON.
+pub fn town_plan(sources: Str = lake_source, zones: Str = `"town": ["lake"]`) -> Text {
+  """
+    \{"trigger_days": 2, "recovery_days": 3, "notice_days": 2,
+     "uses": ["taps", "lawns", "pools", "gardens"],
+     "stages": [\{"name": "watch", "bans": ["lawns"]}, \{"name": "warning", "bans": ["pools"]},
+                \{"name": "emergency", "bans": ["gardens"]}],
+     "sources": \{{sources}}, "zones": \{{zones}}}
+    """
+}
+
+pub const lake_source =
+  `"lake": [{"from": "01-01", "below": {"watch": 60, "warning": 45, "emergency": 30}}]`
+
 // The lake may go unread for 2 days and the well for 3. The lake has a stricter season from July 1.
 pub const gap_plan = """
   \{"trigger_days": 1, "recovery_days": 3, "notice_days": 1, "gap_days": \{"lake": 2, "well": 3},
@@ -26,8 +42,6 @@ pub const gap_plan = """
      "well": [\{"from": "01-01", "below": \{"watch": 30, "warning": 20}}]},
    "zones": \{"town": ["lake", "well"], "farms": ["well"]}}
   """
-
-pub fn gap_record(take events: Text) -> Files { [("plan", gap_plan), ("events", events)] }
 
 // Each source has a word for each day, from that day of June on. A dash is a missing reading.
 pub fn readings_from(june: time.Day, lake: Str, well: Str) -> Text {
@@ -63,7 +77,7 @@ pub fn ban_record(lines: [Str]) -> Files {
     "2027-06-01 declare south watch",
     "2027-06-01 notice south watch",
   ]
-  [("plan", two_zone_plan), ("events", (bans + lines).join("\n"))]
+  record(two_zone_plan, (bans + lines).join("\n"))
 }
 
 pub const unnamed = " (not yet named in any exemption in this zone)"

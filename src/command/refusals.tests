@@ -3,7 +3,8 @@
 import server/scenarios { run_command, start_command, write_file }
 import ../main { refused, with_files }
 import ./records {
-  ban_record, demo, demo_plan, demo_readings, gap_plan, gap_record, readings_from, two_zone_plan,
+  ban_record, demo, demo_plan, demo_readings, gap_plan, readings_from, record, town_plan,
+  two_zone_plan,
 }
 
 test "a mistake in the plan or the events is placed, and nothing is reported" with scenarios {
@@ -22,8 +23,21 @@ test "a mistake in the plan or the events is placed, and nothing is reported" wi
   })
 }
 
+test "an early notice is refused, even if it's dated after the report" with scenarios {
+  events = """
+    2027-06-01 declare town watch
+    2027-06-21 declare town warning
+    2027-06-20 notice town warning
+
+    """
+  with_files(record(town_plan(), events), () => {
+    expect run_command("status plan events --on 2027-06-10")
+      == refused(1, "events:3: warning isn't declared on the date of this notice")
+  })
+}
+
 test "an allowance for an unknown source is a mistake in the plan" with scenarios {
-  with_files(gap_record(readings_from(2, "35", "50")), () => {
+  with_files(record(gap_plan, readings_from(2, "35", "50")), () => {
     write_file("plan", gap_plan.replace(`{"lake": 2, "well": 3}`, `{"laek": 2}`))
     expect run_command("history plan events --through 2027-06-12")
       == refused(1, "plan: gap_days: laek isn't one of the sources")

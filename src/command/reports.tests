@@ -1,7 +1,7 @@
 // The `status` and `history` reports.
 import server/scenarios { run_command, write_file }
 import ../main { printed, with_files }
-import ./records { demo, demo_status }
+import ./records { demo, demo_status, record, town_plan }
 
 test "status shows a zone's stages, uses and triggers, and what easing needs" with scenarios {
   with_files(demo, () => {
@@ -53,6 +53,41 @@ test "status says why a use is allowed, and when a reading is missing" with scen
   })
 }
 
+test "a milder notice announces just its own bans, and the older ones stay" with scenarios {
+  events = """
+    2027-06-01 declare town watch
+    2027-06-01 notice town watch
+    2027-06-05 declare town emergency
+    2027-06-06 notice town warning
+
+    """
+  with_files(record(town_plan(), events), () => {
+    expect printed("status plan events --on 2027-06-07") == """
+      Zone town on 2027-06-07
+        recommended  emergency (storage alone calls for normal)
+        declared     emergency
+        enforceable  watch
+
+      Uses
+        taps     allowed
+        lawns    BANNED
+        pools    allowed for now: banned from 2027-06-08
+        gardens  allowed for now: its ban is declared, but not announced
+
+      Triggers
+        lake never read  watch below 60      unknown
+                         warning below 45    unknown
+                         emergency below 30  unknown
+
+      Easing from emergency to warning
+        recovery  0 of 3 days
+        earliest  2027-06-10
+        needs     lake read daily at 30 or more from 2027-06-08
+
+      """
+  })
+}
+
 test "easing is recommended a full period after the missing reading" with scenarios {
   with_files(demo, () => {
     expect printed("{demo_status} --zone north --on 2027-06-25").contains("recommended  warning\n")
@@ -83,6 +118,43 @@ test "status dates what easing needs from each change of season" with scenarios 
                   millbrook read daily at 50 or more from 2027-09-29
 
       """)
+  })
+}
+
+test "a season from February 29 starts on March 1 in other years" with scenarios {
+  lake = `"lake": [{"from": "02-29", "below": {"watch": 70.5, "warning": 45, "emergency": 30}},`
+    + ` {"from": "10-01", "below": {"watch": 60, "warning": 45, "emergency": 30}}]`
+  events = """
+    2027-02-25 reading lake 55
+    2027-02-26 reading lake 55
+    2027-02-27 reading lake 65
+
+    """
+  with_files(record(town_plan(lake), events), () => {
+    expect printed("status plan events --on 2027-02-27") == """
+      Zone town on 2027-02-27
+        recommended  watch
+        declared     normal
+        enforceable  normal
+
+      Uses
+        taps     allowed
+        lawns    allowed
+        pools    allowed
+        gardens  allowed
+
+      Triggers
+        lake at 65  watch below 60      clear 1 day
+                    warning below 45    clear 3 days
+                    emergency below 30  clear 3 days
+
+      Easing from watch to normal
+        recovery  1 of 3 days
+        earliest  2027-03-01
+        needs     lake read daily at 60 or more from 2027-02-28
+                  lake read daily at 70.5 or more from 2027-03-01
+
+      """
   })
 }
 
@@ -122,6 +194,89 @@ test "history lists the days when a stage changed" with scenarios {
   })
 }
 
+test "a missing reading pauses a trigger, and each step of easing takes its own period"
+    with scenarios {
+  events = """
+    2027-06-01 reading lake 29
+    2027-06-02 reading lake 60
+    2027-06-03 reading lake 29.999
+    2027-06-05 reading lake 29
+    2027-06-06 reading lake 60
+    2027-06-07 reading lake 60
+    2027-06-08 reading lake 60
+    2027-06-09 reading lake 60
+    2027-06-10 reading lake 60
+    2027-06-11 reading lake 60
+    2027-06-12 reading lake 60
+    2027-06-13 reading lake 60
+    2027-06-14 reading lake 60
+
+    """
+  with_files(record(town_plan(), events), () => {
+    expect printed("history plan events --through 2027-06-15") == """
+      Zone town through 2027-06-15
+        date        storage    recommended  declared  enforceable
+        2027-06-05  emergency  emergency    normal    normal
+        2027-06-08  warning    warning      normal    normal
+        2027-06-11  watch      watch        normal    normal
+        2027-06-14  normal     normal       normal    normal
+
+      """
+  })
+}
+
+test "a lifted ban needs a new notice, and repeating one restarts nothing" with scenarios {
+  events = """
+    2027-06-01 declare town warning
+    2027-06-01 notice town warning
+    2027-06-05 declare town watch
+    2027-06-06 declare town warning
+    2027-06-08 notice town warning
+    2027-06-09 declare town warning
+    2027-06-09 notice town warning
+
+    """
+  with_files(record(town_plan(), events), () => {
+    expect printed("history plan events --through 2027-06-12") == """
+      Zone town through 2027-06-12
+        date        storage  recommended  declared  enforceable
+        2027-06-01  normal   warning      warning   normal
+        2027-06-03  normal   warning      warning   warning
+        2027-06-05  normal   watch        watch     watch
+        2027-06-06  normal   warning      warning   watch
+        2027-06-10  normal   warning      warning   warning
+
+      """
+  })
+}
+
+test "the recommendation follows the council down, as far as the storage stage" with scenarios {
+  events = """
+    2027-06-01 reading lake 50
+    2027-06-02 reading lake 50
+    2027-06-03 reading lake 50
+    2027-06-04 reading lake 50
+    2027-06-05 reading lake 50
+    2027-06-06 reading lake 50
+    2027-06-07 reading lake 50
+    2027-06-08 reading lake 50
+    2027-06-03 declare town emergency
+    2027-06-08 declare town normal
+
+    """
+  with_files(record(town_plan(), events), () => {
+    expect printed("history plan events --through 2027-06-08") == """
+      Zone town through 2027-06-08
+        date        storage  recommended  declared   enforceable
+        2027-06-02  watch    watch        normal     normal
+        2027-06-03  watch    emergency    emergency  normal
+        2027-06-06  watch    warning      emergency  normal
+        2027-06-08  watch    watch        normal     normal
+
+      """
+  })
+}
+
 test "each stage is printed under its own heading" with scenarios {
   with_files(demo, () => {
     write_file("extra", "2027-06-20 declare harbor emergency\n2027-06-21 notice harbor watch\n")
@@ -149,5 +304,24 @@ test "a later file corrects an earlier one" with scenarios {
     write_file("extra", "2027-06-15 reading highland 80\n2027-06-28 declare north emergency\n")
     expect printed("{demo_status} extra --on 2027-06-15").contains("highland at 80")
     expect printed("{demo_status} extra --on 2027-06-28").contains("declared     emergency")
+  })
+}
+
+test "history goes by the corrections in a later file" with scenarios {
+  events = """
+    2027-06-01 reading lake 20
+    2027-06-02 reading lake 20
+    2027-06-03 reading lake 70
+    2027-06-02 declare town emergency
+
+    """
+  with_files(record(town_plan(), events), () => {
+    write_file("fixes", "2027-06-02 reading lake 50\n2027-06-02 declare town watch\n")
+    expect printed("history plan events fixes --through 2027-06-03") == """
+      Zone town through 2027-06-03
+        date        storage  recommended  declared  enforceable
+        2027-06-02  watch    watch        watch     normal
+
+      """
   })
 }
