@@ -162,19 +162,19 @@ pub spec fn Gauge.held_throughout(self, stage: Int, today: Int, days: Int) -> Bo
 }
 
 // On how many days the trigger has held since it was last clear.
-pub spec fn Gauge.days_held(self, stage: Int, today: Int) -> Int {
+pub spec fn Gauge.held_days_spec(self, stage: Int, today: Int) -> Int {
   decreases today - calendar_start + 1
 
   claim 0 <= result <= max(today - calendar_start + 1, 0)
   claim every day in today - result + 1..=today { not @is_clear(stage, day) }
 
   if today < calendar_start or @is_clear(stage, today) { return 0 }
-  @days_held(stage, today - 1) + if @holds(stage, today) { 1 } else { 0 }
+  @held_days_spec(stage, today - 1) + if @holds(stage, today) { 1 } else { 0 }
 }
 
 // Whether the trigger holds today, and has held for the whole trigger period.
 pub spec fn Gauge.calls_for(self, stage: Int, today: Int, trigger_days: Int) -> Bool {
-  @holds(stage, today) and @days_held(stage, today) >= trigger_days
+  @holds(stage, today) and @held_days_spec(stage, today) >= trigger_days
 }
 
 // The day of the most recent reading, up to and including today.
@@ -237,23 +237,23 @@ pub fn Gauge.due_day(self, stage: Stage, today: Day) -> Int? {
 }
 
 // On how many days the trigger has been clear since it last held, or was unread and not excused.
-pub spec fn Gauge.days_clear(self, stage: Int, today: Int) -> Int {
+pub spec fn Gauge.clear_days_spec(self, stage: Int, today: Int) -> Int {
   decreases today - calendar_start + 1
 
   claim result >= 0
 
   if today < calendar_start { return 0 }
-  if @is_clear(stage, today) { return @days_clear(stage, today - 1) + 1 }
-  if @is_excused(stage, today) { @days_clear(stage, today - 1) } else { 0 }
+  if @is_clear(stage, today) { return @clear_days_spec(stage, today - 1) + 1 }
+  if @is_excused(stage, today) { @clear_days_spec(stage, today - 1) } else { 0 }
 }
 
 // Returns how many clear readings there have been, with only excused days between them and since.
 pub fn Gauge.clear_days(self, stage: Stage, today: Day) -> Int {
-  claim result == @days_clear(stage, today)
+  claim result == @clear_days_spec(stage, today)
 
   var days = 0
   for day in reverse calendar_start..today + 1 {
-    invariant days + @days_clear(stage, day - 1) == @days_clear(stage, today)
+    invariant days + @clear_days_spec(stage, day - 1) == @clear_days_spec(stage, today)
 
     if @readings.get(day) is some(reading) and reading.stage < stage {
       days += 1
@@ -269,14 +269,14 @@ pub fn Gauge.clear_days(self, stage: Stage, today: Day) -> Int {
 // counted, but doesn't restart the count either, so a faulty gauge can't put off tightening
 // forever.
 pub fn Gauge.held_days(self, stage: Stage, today: Day, at_most: Int = Int.max_value()) -> Int {
-  claim result == min(@days_held(stage, today), max(at_most, 0))
+  claim result == min(@held_days_spec(stage, today), max(at_most, 0))
   claim if @held_throughout(stage, today, at_most) { result >= at_most }
 
   proof nothing_held_before_first_day(self, stage, today)
   first_day = @first_day else return 0
   var days = 0, day: Int = today
   while days < at_most and day >= first_day {
-    invariant days + @days_held(stage, day) == @days_held(stage, today)
+    invariant days + @held_days_spec(stage, day) == @held_days_spec(stage, today)
     invariant if @held_throughout(stage, today, at_most) { days == today - day }
 
     if @readings.get(day) is some(reading) {
@@ -328,7 +328,7 @@ pub fn Gauge.latest(self, today: Day, max_age: Int = Int.max_value()) -> (Day, R
 proof fn nothing_held_before_first_day(gauge: Gauge, stage: Int, day: Int) {
   decreases day - calendar_start + 1
 
-  claim if day < (gauge.first_day else (day + 1)) { gauge.days_held(stage, day) == 0 }
+  claim if day < (gauge.first_day else (day + 1)) { gauge.held_days_spec(stage, day) == 0 }
 
   if day >= calendar_start { nothing_held_before_first_day(gauge, stage, day - 1) }
 }

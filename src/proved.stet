@@ -479,7 +479,7 @@ proof fn same_days_held(a: Zone, b: Zone, today: Int) {
 
   claim every i, gauge in a.advisor.gauges {
     every stage: Stage {
-      gauge.days_held(stage, today) == b.advisor.gauges[i].days_held(stage, today)
+      gauge.held_days_spec(stage, today) == b.advisor.gauges[i].held_days_spec(stage, today)
     }
   }
 

@@ -268,8 +268,8 @@ pub spec fn are_triggers_of(triggers: [Trigger], gauge: Gauge, date: time.Date) 
   triggers.size == thresholds.size and every i, trigger in triggers {
     trigger.stage == i + 1
       and trigger.threshold == thresholds[i]
-      and trigger.held_days == gauge.days_held(i + 1, today)
-      and trigger.clear_days == gauge.days_clear(i + 1, today)
+      and trigger.held_days == gauge.held_days_spec(i + 1, today)
+      and trigger.clear_days == gauge.clear_days_spec(i + 1, today)
       and trigger.is_excused == gauge.is_excused(i + 1, today)
   }
 }
