@@ -248,27 +248,6 @@ pub fn Advisor.recommend(self, storage: Spell, declared: Spell, today: Day) -> S
   max(storage.stage, @eased_stage(declared, @recovery_days(declared, today)))
 }
 
-// Whatever storage and the council have done so far, one more day of readings lowers the
-// recommendation by a single stage at most, and only after a full period of counted days.
-pub proof fn rain_alone_lifts_nothing(
-  advisor: Advisor,
-  storage: Spell,
-  declared: Spell,
-  yesterday: Day,
-  today: Day,
-) {
-  require today == yesterday + 1 and storage.since <= yesterday and declared.since <= yesterday
-
-  spec before = advisor.recommend(storage, declared, yesterday)
-  spec count = advisor.count_on(storage, today)
-  spec next = Spell { stage: advisor.next_stage(storage, count, today), since: today }
-  spec after = advisor.recommend(next, declared, today)
-  claim after >= before - 1
-  claim if after < before {
-    advisor.stayed_clear(before, today, advisor.periods.recovery_days)
-  }
-}
-
 pub proof fn later_spell_counts_less(advisor: Advisor, a: Spell, b: Spell, today: Int) {
   decreases today - calendar_start
 

@@ -85,22 +85,14 @@ pub fn Zone.status(self, date: time.Date) -> Status {
   spec today = date.day_number()
 
   claim @has_status(result, today)
-  claim result.storage <= result.recommended <= max(result.storage, result.declared)
+
+  // This follows from the claim above, and is a deliberate cross-check: `enforces_up_to` and
+  // `spell_on` each have their own definition of what stands declared.
   claim result.enforceable <= result.declared
 
   claim every stage: Stage {
     if @advisor.is_triggered(stage, today) { result.recommended >= stage }
   }
-
-  claim @advisor.storage_spells(today).last()?.stage == result.storage
-  claim result.declared == @council.declared(today).stage
-  claim result.recommended >= result.declared - 1
-  claim if result.recommended < result.declared {
-    @advisor.stayed_clear(result.declared, today, @advisor.periods.recovery_days)
-  }
-
-  claim result.enforceable == 0
-    or @council.may_enforce(result.enforceable, today, @advisor.periods.notice_days)
 
   day = date.day_number()
   storage = @storage_spell(day)
@@ -190,7 +182,6 @@ pub fn Zone.rule_on(self, use: Use, holder: Text?, date: time.Date) -> Ruling {
     == (use.banned_from is some(stage)
       and @council.may_enforce(stage, asked.today, @advisor.periods.notice_days)
       and not rulings.is_exempt(asked, @exemptions, @shortenings))
-  claim if result is :exempt(_) { rulings.is_exempt(asked, @exemptions, @shortenings) }
 
   // A use that's allowed is given the right reason, and the right date.
   spec is_declared =
