@@ -56,11 +56,6 @@ pub spec fn Advisor.has_done(self, days: Int, spell: Spell, today: Int) -> Bool 
   days == min(@count_on(spell, today), @periods.recovery_days)
 }
 
-// Whether some source's trigger for the stage has held on every day of the trigger period.
-pub spec fn Advisor.is_triggered(self, stage: Int, today: Int) -> Bool {
-  any gauge in @gauges { gauge.held_throughout(stage, today, @periods.trigger_days) }
-}
-
 // Whether some source's trigger for the stage has held for the trigger period, which a missing
 // reading only pauses.
 pub spec fn Advisor.calls_for(self, stage: Int, today: Int) -> Bool {
@@ -145,10 +140,11 @@ fn Advisor.next_stage(self, spell: Spell, count: Int, today: Day) -> Stage {
   // It tightens to the strictest stage that's called for, and for no other reason.
   claim if result > spell.stage { @calls_for(result, today) }
   claim every stage: Stage {
-    if @calls_for(stage, today) or @is_triggered(stage, today) { result >= stage }
+    if @calls_for(stage, today) { result >= stage }
   }
 
-  // A dip that's shorter than the trigger period tightens nothing.
+  // A dip that's shorter than the trigger period tightens nothing. This is a deliberate cross-check
+  // of `calls_for`, and so doesn't use it.
   claim if result > spell.stage {
     any gauge in @gauges {
       gauge.holds(result, today) and every day in today - @periods.trigger_days + 1..=today {
@@ -193,10 +189,6 @@ pub fn Advisor.storage_spells(self, today: Day) -> List<Spell> {
     if result[i].stage < result[i - 1].stage {
       result[i].stage == result[i - 1].stage - 1 and @has_recovered(result[i - 1], result[i].since)
     }
-  }
-
-  claim every stage: Stage {
-    if @is_triggered(stage, today) { result[result.size - 1].stage >= stage }
   }
 
   var spells: List<Spell> = [always_normal], count = 0

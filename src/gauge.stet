@@ -101,11 +101,6 @@ pub spec fn Gauge.is_clear(self, stage: Int, day: Int) -> Bool {
   @readings.get(day) is some(reading) and reading.stage < stage
 }
 
-// Whether the trigger held on each of the last so many days.
-pub spec fn Gauge.held_throughout(self, stage: Int, today: Int, days: Int) -> Bool {
-  every day in today - days + 1..=today { @holds(stage, day) }
-}
-
 // On how many days the trigger has held since it was last clear.
 pub spec fn Gauge.held_days_spec(self, stage: Int, today: Int) -> Int {
   decreases today - calendar_start + 1
@@ -122,14 +117,12 @@ pub spec fn Gauge.held_days_spec(self, stage: Int, today: Int) -> Int {
 // forever.
 pub fn Gauge.held_days(self, stage: Stage, today: Day, at_most: Int = Int.max_value()) -> Int {
   claim result == min(@held_days_spec(stage, today), max(at_most, 0))
-  claim if @held_throughout(stage, today, at_most) { result >= at_most }
 
   proof nothing_held_before_first_day(self, stage, today)
   first_day = @first_day else return 0
   var days = 0, day: Int = today
   while days < at_most and day >= first_day {
     invariant days + @held_days_spec(stage, day) == @held_days_spec(stage, today)
-    invariant if @held_throughout(stage, today, at_most) { days == today - day }
 
     if @readings.get(day) is some(reading) {
       if reading.stage < stage { break }
@@ -154,10 +147,6 @@ pub fn Gauge.triggered_stage(self, today: Day, trigger_days: Int) -> Stage {
   claim result == 0 or @calls_for(result, today, trigger_days)
   claim every stage: Stage {
     if @calls_for(stage, today, trigger_days) { result >= stage }
-  }
-
-  claim every stage: Stage {
-    if @held_throughout(stage, today, trigger_days) { result >= stage }
   }
 
   reading = @readings.get(today) else return 0

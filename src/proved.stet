@@ -62,6 +62,26 @@ pub proof fn storage_follows_the_readings(zone: Zone, yesterday: time.Date, date
   }
 }
 
+// Low readings on every day of the trigger period always tighten a zone. This is a deliberate
+// cross-check of `calls_for`, and so doesn't use it.
+pub proof fn a_run_of_low_readings_tightens(zone: Zone, stage: Stage, date: time.Date) {
+  spec today = date.day_number()
+  spec period = zone.advisor.periods.trigger_days
+  claim if any gauge in zone.advisor.gauges {
+    every day in today - period + 1..=today { gauge.holds(stage, day) }
+  } {
+    zone.status(date).storage >= stage and zone.status(date).recommended >= stage
+  }
+
+  prove every gauge in zone.advisor.gauges {
+    if every day in today - period + 1..=today { gauge.holds(stage, day) } {
+      gauge.calls_for(stage, today, period)
+    }
+  } by {
+    a_run_counts_in_full(gauge, stage, today, period)
+  }
+}
+
 // Only the council changes the declared stage.
 pub proof fn declared_follows_the_council(zone: Zone, yesterday: time.Date, date: time.Date) {
   require date.day_number() == yesterday.day_number() + 1
@@ -522,4 +542,14 @@ proof fn count_was_no_higher(zone: Zone, spell: Spell, earlier: Day, today: Day)
   claim if count >= today - earlier { zone.advisor.count_on(spell, earlier) <= count }
 
   if earlier < today { count_was_no_higher(zone, spell, earlier, today - 1) }
+}
+
+proof fn a_run_counts_in_full(gauge: Gauge, stage: Int, today: Int, days: Int) {
+  decreases days
+
+  claim if every day in today - days + 1..=today { gauge.holds(stage, day) } {
+    gauge.held_days_spec(stage, today) >= days
+  }
+
+  if days > 0 { a_run_counts_in_full(gauge, stage, today - 1, days - 1) }
 }

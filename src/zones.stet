@@ -90,10 +90,6 @@ pub fn Zone.status(self, date: time.Date) -> Status {
   // `spell_on` each have their own definition of what stands declared.
   claim result.enforceable <= result.declared
 
-  claim every stage: Stage {
-    if @advisor.is_triggered(stage, today) { result.recommended >= stage }
-  }
-
   day = date.day_number()
   storage = @storage_spell(day)
   declared = @council.declared(day)
