@@ -44,7 +44,8 @@ Plans and events:
 - Of two readings of a source, or two declarations for a zone, with the same date, the one that's
   listed later stands.
 - A line of events is refused if it has another kind of line break inside it, such as a lone CR.
-- One faulty event stops the whole replay, even if it's dated after the day that's asked about.
+- One faulty event stops the whole replay, even if it's dated after the day that's asked about. Of
+  several, a shortening that applies to nothing is reported before a faulty notice, and after any other.
 
 Stages:
 - To leave a stage, the triggers for that stage and every stricter one have to be clear. A milder

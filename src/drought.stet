@@ -87,7 +87,8 @@ pub fn replay(plan: Plan, events: [Event]) -> Map<Text, Zone> fails RefusedEvent
 
   var state = Replay.new(plan)
 
-  // Notices go last, since each is checked against the declarations, wherever those are listed.
+  // Of several faulty events, the one that's reported is the first that these three steps find.
+  // First come the faults that an event has by itself, apart from those of notices.
   for index, event in events {
     invariant state.has_filed(plan, events[..index], [])
     invariant every done in events[..index] {
@@ -99,8 +100,12 @@ pub fn replay(plan: Plan, events: [Event]) -> Map<Text, Zone> fails RefusedEvent
     }
   }
 
+  // Strays come next, since a mistyped name in a shortening or its exemption would also make one,
+  // and the name is the better thing to report. They don't depend on notices, but moving this step
+  // after those would change which line is reported.
   if find_stray(events) is some(index) { fail RefusedEvent { index, reason: :nothing_to_shorten } }
 
+  // Notices go last, since each is checked against the declarations, wherever those are listed.
   for index, event in events {
     invariant state.has_filed(plan, events, events[..index])
     invariant every done in events[..index] { filing.is_sound(plan, events, done) }

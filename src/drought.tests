@@ -98,6 +98,16 @@ test "a shortening needs an exemption with its zone, use and holder, that includ
   expect shortening(5, "north lawns through 2027-06-30{each("", " for Club")}") == stray
 }
 
+test "of several faults, a stray shortening is reported after most, but before a notice's" {
+  faults: [Str] = [
+    "2027-06-01 notice north severe",
+    "2027-06-02 shorten north lawns through 2027-06-02",
+    "2027-06-03 reading lake 5",
+  ]
+  count = each(1..=3)
+  expect replay_lines(faults[..count]) fails RefusedEvent { index, .. } and index == count - 1
+}
+
 // Returns the harbor's recommended stage on each of June's first ten days, as a digit. Its source
 // is read at each of `storage` in turn.
 fn harbor_advice(storage: [Int], declarations: [(time.Day, Str)]) -> Text {
