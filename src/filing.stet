@@ -1,15 +1,18 @@
-// Where each event belongs. These are the terms of `replay`'s claims, and its code uses none of
-// them.
+// Where each event belongs. These are all the terms of the claims in drought.stet and replays.stet,
+// whose code uses none of them.
 pub module
 
+import ./advisor { Advisor }
 import ./council { Council, Notice }
 import ./events { Event }
 import ./gauge { Gauge }
 import ./plan { Plan }
+import ./replays { Replay }
 import ./rulings { Exemption }
 import ./seasons { Storage }
 import ./shortenings { Shortening }
 import ./stages { Day, calendar_end, calendar_start }
+import ./zones { Zone }
 
 // What an event, if it's of that kind, records for the source or the zone.
 pub spec fn reading_in(event: Event, source: Text, day: Int) -> Storage? {
@@ -55,12 +58,50 @@ pub spec fn is_gauge_of(gauge: Gauge, source: Text, plan: Plan, events: [Event])
     }
 }
 
+// Whether the advisor has the plan's periods, and a gauge for each source that serves the zone.
+pub spec fn is_advisor_of(advisor: Advisor, zone: Text, plan: Plan, events: [Event]) -> Bool {
+  advisor.periods == plan.periods
+    and plan.zones.get(zone) is some(serving)
+    and advisor.gauges.size == serving.size
+    and every i, source in serving { is_gauge_of(advisor.gauges[i], source, plan, events) }
+}
+
 // Whether the council has, for each day, the last of the zone's declarations in the list.
 pub spec fn has_declarations(council: Council, zone: Text, plan: Plan, events: [Event]) -> Bool {
   every day: Day {
     council.declarations.get(day)
       == events.filter_map(event => declaration_in(plan, event, zone, day)).last()
   }
+}
+
+// Whether the zone has the declarations, notices, exemptions and shortenings that name it, and no
+// others.
+pub spec fn has_own_events(zone: Zone, name: Text, plan: Plan, events: [Event]) -> Bool {
+  has_declarations(zone.council, name, plan, events)
+    and zone.council.notices == events.filter_map(event => notice_in(plan, event, name))
+    and zone.exemptions == events.filter_map(event => exemption_in(event, name))
+    and zone.shortenings == events.filter_map(event => shortening_in(event, name))
+}
+
+// Whether each source has, for each day, the last of its readings in the list.
+internal spec fn has_storages(sources: Map<Text, Map<Day, Storage>>, events: [Event]) -> Bool {
+  every name, storages in sources {
+    every day: Day { storages.get(day) == storage_in(events, name, day) }
+  }
+}
+
+// Whether it holds the notices that are in `announced`, and the other kinds of event in `events`.
+internal spec fn has_filed(state: Replay, plan: Plan, events: [Event], announced: [Event]) -> Bool {
+  identical(state.plan, plan)
+    and state.zones.keys() == plan.zones.keys()
+    and state.sources.keys() == plan.sources.keys()
+    and has_storages(state.sources, events)
+    and every name, zone in state.zones {
+      has_declarations(zone.council, name, plan, events)
+        and zone.council.notices == announced.filter_map(event => notice_in(plan, event, name))
+        and zone.exemptions == events.filter_map(event => exemption_in(event, name))
+        and zone.shortenings == events.filter_map(event => shortening_in(event, name))
+    }
 }
 
 // The stage that the events leave declared for a zone on a day.
