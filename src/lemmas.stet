@@ -37,41 +37,54 @@ proof fn count_was_no_higher(zone: Zone, spell: Spell, earlier: Day, today: Day)
 }
 
 // The next three are for `shortening_does_no_harm`.
-proof fn cut_only_shortens(before: Zone, after: Zone, cut: Shortening, question: Question) {
-  require adds(before, after, cut)
+proof fn a_shortening_only_shortens(
+  before: Zone,
+  after: Zone,
+  shortening: Shortening,
+  question: Question,
+) {
+  require adds(before, after, shortening)
 
   spec was = rulings.is_exempt(question, before.exemptions, before.shortenings)
   spec now = rulings.is_exempt(question, after.exemptions, after.shortenings)
   claim if now { was }
-  claim if question.today <= cut.through or is_for_others(cut, question) { now == was }
+  claim if question.today <= shortening.through or is_for_others(shortening, question) {
+    now == was
+  }
 
-  cut_bounds_the_end(before, after, cut, question.today)
+  a_shortening_bounds_the_end(before, after, shortening, question.today)
 }
 
 proof fn ends_no_later(
   before: Zone,
   after: Zone,
-  cut: Shortening,
+  shortening: Shortening,
   question: Question,
   was: Int,
   now: Int,
 ) {
-  require adds(before, after, cut)
+  require adds(before, after, shortening)
   require rulings.is_exempt_through(question, before.exemptions, before.shortenings, was)
   require rulings.is_exempt_through(question, after.exemptions, after.shortenings, now)
 
   claim now <= was
-  claim if is_for_others(cut, question) { now == was }
+  claim if is_for_others(shortening, question) { now == was }
 
-  cut_bounds_the_end(before, after, cut, question.today)
+  a_shortening_bounds_the_end(before, after, shortening, question.today)
 }
 
-proof fn cut_bounds_the_end(before: Zone, after: Zone, cut: Shortening, today: Int) {
-  require adds(before, after, cut)
+proof fn a_shortening_bounds_the_end(
+  before: Zone,
+  after: Zone,
+  shortening: Shortening,
+  today: Int,
+) {
+  require adds(before, after, shortening)
 
   claim every exemption: Exemption, last: Int {
     exemption.lasts(last, today, after.shortenings)
-      == (exemption.lasts(last, today, before.shortenings) and exemption.lasts(last, today, [cut]))
+      == (exemption.lasts(last, today, before.shortenings)
+        and exemption.lasts(last, today, [shortening]))
   }
 }
 

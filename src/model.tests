@@ -9,7 +9,12 @@ pub data ModelDay { sources: List<SourceDay>, zones: List<ZoneDay> }
 // The storage is none if the source wasn't read.
 pub data SourceDay { storage: Int?, thresholds: [Int; 3] }
 
-pub data ZoneDay { declaration: Int?, notice: Int?, permit: Permit?, cuts: List<Permit> = [] }
+pub data ZoneDay {
+  declaration: Int?,
+  notice: Int?,
+  permit: Permit?,
+  shortenings: List<Permit> = [],
+}
 
 // An exemption, or what a shortening leaves of one. Its days include the one on which it's decided.
 pub data Permit { use: Text, holder: Text?, days_left: Int }
@@ -88,15 +93,17 @@ pub fn Model.live_through(edit self, city: ModelDay) {
 
   @grants.retain(grant => grant.line.days_left > 0)
   if day.permit is some(line) { @grants.push(Grant { line, days_left: line.days_left }) }
-  for cut in day.cuts {
+  for shortening in day.shortenings {
     for edit grant in @grants {
-      if grant.is_named_by(cut) { grant.days_left = min(grant.days_left, cut.days_left) }
+      if grant.is_named_by(shortening) {
+        grant.days_left = min(grant.days_left, shortening.days_left)
+      }
     }
   }
 }
 
-pub fn Grant.is_named_by(self, cut: Permit) -> Bool {
-  @line.use == cut.use and @line.holder == cut.holder
+pub fn Grant.is_named_by(self, shortening: Permit) -> Bool {
+  @line.use == shortening.use and @line.holder == shortening.holder
 }
 
 fn Model.recovery_after(self, before: Int, stage: Int) -> Int {

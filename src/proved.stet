@@ -239,26 +239,27 @@ pub proof fn no_allowance_means_no_pause(advisor: Advisor, spell: Spell, today: 
 }
 
 // Whether two zones differ only in that the second has this shortening too, wherever it's listed.
-spec fn adds(before: Zone, after: Zone, cut: Shortening) -> Bool {
+spec fn adds(before: Zone, after: Zone, shortening: Shortening) -> Bool {
   identical(after, Zone { ..before, shortenings: after.shortenings }) and every other: Shortening {
-    after.shortenings.has(other) == (other == cut or before.shortenings.has(other))
+    after.shortenings.has(other) == (other == shortening or before.shortenings.has(other))
   }
 }
 
-spec fn is_for_others(cut: Shortening, question: Question) -> Bool {
-  cut.use != question.use.name or cut.holder is not none and cut.holder != question.holder
+spec fn is_for_others(shortening: Shortening, question: Question) -> Bool {
+  shortening.use != question.use.name
+    or shortening.holder is not none and shortening.holder != question.holder
 }
 
 // Rule 5 of NOTES.md. That a zone gets no other zone's shortenings is a claim of `replay`.
 pub proof fn shortening_does_no_harm(
   before: Zone,
   after: Zone,
-  cut: Shortening,
+  shortening: Shortening,
   date: time.Date,
   use: Use,
   holder: Text?,
 ) {
-  require adds(before, after, cut)
+  require adds(before, after, shortening)
 
   spec today = date.day_number()
   spec question = Question { use, holder, today }
@@ -270,13 +271,13 @@ pub proof fn shortening_does_no_harm(
   }
 
   // Nobody loses an exemption before the new last day is out.
-  claim if today <= cut.through and was is :exempt(_) { now is :exempt(_) }
+  claim if today <= shortening.through and was is :exempt(_) { now is :exempt(_) }
 
   // A ruling on another use or another holder stands. So does a holder's own exemption when
   // everyone's is shortened.
-  claim if is_for_others(cut, question) { now == was }
+  claim if is_for_others(shortening, question) { now == was }
   claim every exemption in before.exemptions {
-    if exemption.use != cut.use or exemption.holder != cut.holder {
+    if exemption.use != shortening.use or exemption.holder != shortening.holder {
       every last: Int {
         exemption.lasts(last, today, after.shortenings)
           == exemption.lasts(last, today, before.shortenings)
@@ -286,9 +287,9 @@ pub proof fn shortening_does_no_harm(
 
   claim after.status(date) == before.status(date)
 
-  cut_only_shortens(before, after, cut, question)
+  a_shortening_only_shortens(before, after, shortening, question)
   if was is :exempt(longer) and now is :exempt(last) {
-    ends_no_later(before, after, cut, question, longer.day_number(), last.day_number())
+    ends_no_later(before, after, shortening, question, longer.day_number(), last.day_number())
   }
 }
 
@@ -350,8 +351,10 @@ spec fn agree_through(a: Zone, b: Zone, today: Int) -> Bool {
     if exemption.from <= today { a.exemptions.has(exemption) == b.exemptions.has(exemption) }
   }
 
-  same_shortenings = every cut: Shortening {
-    if cut.day <= today { a.shortenings.has(cut) == b.shortenings.has(cut) }
+  same_shortenings = every shortening: Shortening {
+    if shortening.day <= today {
+      a.shortenings.has(shortening) == b.shortenings.has(shortening)
+    }
   }
 
   same_plan

@@ -21,42 +21,48 @@ pub type Ruling =
 // With no holder, the question is about the general public.
 pub data Question { use: Use, holder: Text?, today: Day }
 
-pub spec fn applies_to(cut: Shortening, exemption: Exemption) -> Bool {
-  cut.use == exemption.use
-    and cut.holder == exemption.holder
-    and exemption.from <= cut.day <= exemption.through
+pub spec fn applies_to(shortening: Shortening, exemption: Exemption) -> Bool {
+  shortening.use == exemption.use
+    and shortening.holder == exemption.holder
+    and exemption.from <= shortening.day <= exemption.through
 }
 
 // Whether it lasts at least through that day, going by what's been decided by today.
-pub spec fn Exemption.lasts(self, last: Int, today: Int, cuts: [Shortening]) -> Bool {
-  last <= @through and every cut in cuts {
-    if cut.day <= today and applies_to(cut, self) { last <= cut.through }
+pub spec fn Exemption.lasts(self, last: Int, today: Int, shortenings: [Shortening]) -> Bool {
+  last <= @through and every shortening in shortenings {
+    if shortening.day <= today and applies_to(shortening, self) { last <= shortening.through }
   }
 }
 
-pub spec fn Exemption.covers(self, question: Question, cuts: [Shortening]) -> Bool {
+pub spec fn Exemption.covers(self, question: Question, shortenings: [Shortening]) -> Bool {
   @use == question.use.name
     and @from <= question.today
-    and @lasts(question.today, question.today, cuts)
+    and @lasts(question.today, question.today, shortenings)
     and (@holder is none or @holder == question.holder)
 }
 
-pub spec fn is_exempt(question: Question, exemptions: [Exemption], cuts: [Shortening]) -> Bool {
-  any exemption in exemptions { exemption.covers(question, cuts) }
+pub spec fn is_exempt(
+  question: Question,
+  exemptions: [Exemption],
+  shortenings: [Shortening],
+) -> Bool {
+  any exemption in exemptions { exemption.covers(question, shortenings) }
 }
 
 // Whether the longest-lasting exemption that covers the question ends on that day.
 pub spec fn is_exempt_through(
   question: Question,
   exemptions: [Exemption],
-  cuts: [Shortening],
+  shortenings: [Shortening],
   last: Int,
 ) -> Bool {
   (any exemption in exemptions {
-    exemption.covers(question, cuts) and exemption.lasts(last, question.today, cuts)
+    exemption.covers(question, shortenings) and exemption.lasts(last, question.today, shortenings)
   })
     and every exemption in exemptions {
-      if exemption.covers(question, cuts) { not exemption.lasts(last + 1, question.today, cuts) }
+      if exemption.covers(question, shortenings) {
+        not exemption.lasts(last + 1, question.today, shortenings)
+      }
     }
 }
 
@@ -65,14 +71,14 @@ pub fn rule_on(
   question: Question,
   council: Council,
   exemptions: [Exemption],
-  cuts: [Shortening],
+  shortenings: [Shortening],
   notice_days: Size,
 ) -> Ruling {
   claim (result is :banned)
     == (question.use.banned_from is some(stage)
       and council.may_enforce(stage, question.today, notice_days)
-      and not is_exempt(question, exemptions, cuts))
-  claim if result is :exempt(_) { is_exempt(question, exemptions, cuts) }
+      and not is_exempt(question, exemptions, shortenings))
+  claim if result is :exempt(_) { is_exempt(question, exemptions, shortenings) }
 
   // Nobody is held to a ban that isn't in force today, or to one that was never announced.
   claim if result is :banned and question.use.banned_from is some(stage) {
@@ -88,21 +94,23 @@ pub fn rule_on(
     :enforceable => :banned
   }
 
-  through = exempt_through(question, exemptions, cuts) else return without_exemption
+  through = exempt_through(question, exemptions, shortenings) else return without_exemption
   :exempt(time.Date.from_day_number(through))
 }
 
 // Returns the last day of the longest-lasting exemption that applies today.
-fn exempt_through(question: Question, exemptions: [Exemption], cuts: [Shortening]) -> Day? {
-  claim (result is not none) == is_exempt(question, exemptions, cuts)
-  claim if result is some(last) { is_exempt_through(question, exemptions, cuts, last) }
+fn exempt_through(question: Question, exemptions: [Exemption], shortenings: [Shortening]) -> Day? {
+  claim (result is not none) == is_exempt(question, exemptions, shortenings)
+  claim if result is some(last) { is_exempt_through(question, exemptions, shortenings, last) }
 
-  general = Cutoffs.new(cuts, question.use.name, none, question.today)
-  personal = Cutoffs.new(cuts, question.use.name, question.holder, question.today)
+  general = Cutoffs.new(shortenings, question.use.name, none, question.today)
+  personal = Cutoffs.new(shortenings, question.use.name, question.holder, question.today)
   var last: Day? = none
   for at, exemption in exemptions {
-    invariant (last is not none) == is_exempt(question, exemptions[..at], cuts)
-    invariant if last is some(day) { is_exempt_through(question, exemptions[..at], cuts, day) }
+    invariant (last is not none) == is_exempt(question, exemptions[..at], shortenings)
+    invariant if last is some(day) {
+      is_exempt_through(question, exemptions[..at], shortenings, day)
+    }
 
     if exemption.use != question.use.name { continue }
     if exemption.holder is not none and exemption.holder != question.holder { continue }
@@ -111,7 +119,7 @@ fn exempt_through(question: Question, exemptions: [Exemption], cuts: [Shortening
     cutoffs = if exemption.holder is none { general } else { personal }
     through = min(exemption.through, cutoffs.earliest_since(exemption.from) else exemption.through)
     prove every day: Int {
-      exemption.lasts(day, question.today, cuts)
+      exemption.lasts(day, question.today, shortenings)
         == (cutoffs.allows(exemption.from, day) and day <= exemption.through)
     }
 

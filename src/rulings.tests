@@ -3,7 +3,7 @@ import ./council { Notice }
 const lawns = Use { name: "lawns", banned_from: 1 }
 
 // Stage 2 is declared on day 10, announced on day 11, enforceable from day 13 and lifted on day 40.
-fn ask(use: Use, take holder: Text?, today: Day, cuts: [Shortening] = []) -> Ruling {
+fn ask(use: Use, take holder: Text?, today: Day, shortenings: [Shortening] = []) -> Ruling {
   var council = Council.new()
   council.declare(10, 2)
   council.declare(40, 0)
@@ -14,7 +14,7 @@ fn ask(use: Use, take holder: Text?, today: Day, cuts: [Shortening] = []) -> Rul
     Exemption { use: "lawns", holder: none, from: 30, through: 50 },
   ]
 
-  rule_on(Question { use, holder, today }, council, exemptions, cuts, 2)
+  rule_on(Question { use, holder, today }, council, exemptions, shortenings, 2)
 }
 
 test "a use stays allowed until its ban is enforceable" {
@@ -45,34 +45,35 @@ test "an exemption with no holder is for everyone" {
 
 fn exempt(through: Day) -> Ruling { :exempt(time.Date.from_day_number(through)) }
 
-fn club_cut(day: Day, through: Day) -> Shortening {
+fn club_shortening(day: Day, through: Day) -> Shortening {
   Shortening { use: "lawns", holder: "club", day, through }
 }
 
 test "a shortened exemption shows its new last day from the decision on, and ends after it" {
-  cuts = [club_cut(23, 24)]
-  expect ask(lawns, "club", 22, cuts) == exempt(25)
-  expect ask(lawns, "club", each(23, 24), cuts) == exempt(24)
-  expect ask(lawns, "club", 25, cuts) == :banned
+  shortenings = [club_shortening(23, 24)]
+  expect ask(lawns, "club", 22, shortenings) == exempt(25)
+  expect ask(lawns, "club", each(23, 24), shortenings) == exempt(24)
+  expect ask(lawns, "club", 25, shortenings) == :banned
 }
 
 test "the earliest last day stands, and a later one extends nothing" {
-  expect ask(lawns, "club", 23, [club_cut(22, 23), club_cut(23, 24)]) == exempt(23)
-  expect ask(lawns, "club", 23, [club_cut(23, 23), club_cut(20, 24)]) == exempt(23)
-  expect ask(lawns, "club", 23, [club_cut(23, 29)]) == exempt(25)
-  expect ask(lawns, "club", 26, [club_cut(23, 29)]) == :banned
+  expect ask(lawns, "club", 23, [club_shortening(22, 23), club_shortening(23, 24)]) == exempt(23)
+  expect ask(lawns, "club", 23, [club_shortening(23, 23), club_shortening(20, 24)]) == exempt(23)
+  expect ask(lawns, "club", 23, [club_shortening(23, 29)]) == exempt(25)
+  expect ask(lawns, "club", 26, [club_shortening(23, 29)]) == :banned
 }
 
 test "a shortening ends each exemption that has started, and none that starts later" {
-  expect ask(lawns, "club", 23, [club_cut(22, 22)]) == :banned
-  expect ask(lawns, "club", 21, [club_cut(20, 20)]) == :banned
-  expect ask(lawns, "club", 22, [club_cut(20, 20)]) == exempt(23)
+  expect ask(lawns, "club", 23, [club_shortening(22, 22)]) == :banned
+  expect ask(lawns, "club", 21, [club_shortening(20, 20)]) == :banned
+  expect ask(lawns, "club", 22, [club_shortening(20, 20)]) == exempt(23)
 }
 
 test "a shortening is for its own use and holder alone" {
   other = Shortening { use: "lawns", holder: each(none, "school"), day: 22, through: 22 }
   expect ask(lawns, "club", 23, [other]) == exempt(25)
-  expect ask(lawns, "club", 23, [Shortening { ..club_cut(22, 22), use: "pools" }]) == exempt(25)
-  expect ask(lawns, "club", 31, [club_cut(30, 30)]) == exempt(50)
-  expect ask(lawns, "club", 31, [Shortening { ..club_cut(30, 30), holder: none }]) == :banned
+  expect ask(lawns, "club", 23, [Shortening { ..club_shortening(22, 22), use: "pools" }])
+    == exempt(25)
+  expect ask(lawns, "club", 31, [club_shortening(30, 30)]) == exempt(50)
+  expect ask(lawns, "club", 31, [Shortening { ..club_shortening(30, 30), holder: none }]) == :banned
 }

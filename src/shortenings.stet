@@ -1,4 +1,4 @@
-// Decisions to end exemptions early, and the last days that they set.
+// A *shortening* is a decision to end exemptions early. This finds the last days that they set.
 pub module
 
 import ./stages { Day }
@@ -10,7 +10,7 @@ pub data Shortening { use: Text, holder: Text?, day: Day, through: Day }
 data Cutoff { day: Day, through: Day }
 
 // What's been decided so far for one use and holder. It's searched by halves, so that many
-// exemptions and many decisions stay quick.
+// exemptions and many shortenings stay quick.
 pub type Cutoffs { steps: List<Cutoff> }
   claim every i in 0..@steps.size, j in i..@steps.size {
     @steps[i].day <= @steps[j].day and @steps[i].through <= @steps[j].through
@@ -25,17 +25,17 @@ spec fn all_allow(steps: [Cutoff], from: Int, last: Int) -> Bool {
 
 pub fn Cutoffs.new(shortenings: [Shortening], use: Str, holder: Text?, today: Day) -> Cutoffs {
   claim every from: Int, last: Int {
-    result.allows(from, last) == every cut in shortenings {
-      if cut.use == use and cut.holder == holder and from <= cut.day <= today {
-        last <= cut.through
+    result.allows(from, last) == every shortening in shortenings {
+      if shortening.use == use and shortening.holder == holder and from <= shortening.day <= today {
+        last <= shortening.through
       }
     }
   }
 
   var steps = List<Cutoff>()
-  for cut in shortenings {
-    if cut.use == use and cut.holder == holder and cut.day <= today {
-      steps.push(Cutoff { day: cut.day, through: cut.through })
+  for shortening in shortenings {
+    if shortening.use == use and shortening.holder == holder and shortening.day <= today {
+      steps.push(Cutoff { day: shortening.day, through: shortening.through })
     }
   }
 
@@ -50,7 +50,7 @@ fn Cutoffs.of(take steps: List<Cutoff>) -> Cutoffs {
   steps.sort_by(step => step.day)
   spec by_day = steps
 
-  // What started by one decision's date also started by those of the later ones.
+  // What started by one shortening's date also started by those of the later ones.
   for i in reverse 1..steps.size {
     invariant every j, step in steps {
       step.day == by_day[j].day

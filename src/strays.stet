@@ -1,6 +1,6 @@
 // Finds a shortening that applies to no exemption.
 //
-// Each exemption crosses off the decisions that fall in its dates, so a long record stays quick.
+// Each exemption crosses off the shortenings that fall in its dates, so a long record stays quick.
 import ./day_sets { DaySet }
 import ./events { Event }
 import ./filing { grants, is_stray }
@@ -14,14 +14,14 @@ pub fn find_stray(events: [Event]) -> Size? {
   claim (result is none) == every event in events { not is_stray(events, event) }
   claim if result is some(index) { index < events.size and is_stray(events, events[index]) }
 
-  var unmatched = decision_days(events)
+  var unmatched = shortening_days(events)
   if unmatched.is_empty() { return none }
 
-  spec decided = unmatched
+  spec at_first = unmatched
   for at, event in events {
     invariant every subject: Subject, day: Day {
       has_day(unmatched, subject, day)
-        == (has_day(decided, subject, day) and not any done in events[..at] {
+        == (has_day(at_first, subject, day) and not any done in events[..at] {
           grants(done, subject.zone, subject.use, subject.holder, day)
         })
     }
@@ -35,11 +35,11 @@ pub fn find_stray(events: [Event]) -> Size? {
   events.find_where(event => is_among(event, unmatched))
 }
 
-spec fn has_day(decisions: Map<Subject, DaySet>, subject: Subject, day: Day) -> Bool {
-  decisions.get(subject) is some(days) and days.has(day)
+spec fn has_day(by_subject: Map<Subject, DaySet>, subject: Subject, day: Day) -> Bool {
+  by_subject.get(subject) is some(days) and days.has(day)
 }
 
-fn decision_days(events: [Event]) -> Map<Subject, DaySet> {
+fn shortening_days(events: [Event]) -> Map<Subject, DaySet> {
   claim every event in events {
     if event.kind is :shortening(zone, use, _, holder) {
       has_day(result, Subject { zone, use, holder }, event.date.day_number())
@@ -55,7 +55,7 @@ fn decision_days(events: [Event]) -> Map<Subject, DaySet> {
   days
 }
 
-fn is_among(event: Event, decisions: Map<Subject, DaySet>) -> Bool {
+fn is_among(event: Event, by_subject: Map<Subject, DaySet>) -> Bool {
   :shortening(zone, use, _, holder) = event.kind else return false
-  decisions.get(Subject { zone, use, holder }) is some(days) and days.has(event.date.day_number())
+  by_subject.get(Subject { zone, use, holder }) is some(days) and days.has(event.date.day_number())
 }

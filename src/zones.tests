@@ -94,18 +94,18 @@ fn Drought.days(self) -> List<ModelDay> {
     days.push(ModelDay { sources, zones })
   }
 
-  for zone in 0..zone_names.size { @add_cuts(edit days, zone, edit rng) }
+  for zone in 0..zone_names.size { @add_shortenings(edit days, zone, edit rng) }
   days
 }
 
 // Each shortening names an exemption whose own line includes its day.
-fn Drought.add_cuts(self, edit days: List<ModelDay>, zone: Int, edit rng: random.Rng) {
-  var uncut = @model(zone)
+fn Drought.add_shortenings(self, edit days: List<ModelDay>, zone: Int, edit rng: random.Rng) {
+  var unshortened = @model(zone)
   for edit day in days {
-    uncut.live_through(day)
-    for grant in uncut.grants {
+    unshortened.live_through(day)
+    for grant in unshortened.grants {
       if rng.below(8) == 0 {
-        day.zones[zone].cuts.push(Permit { ..grant.line, days_left: 1 + rng.below(6) })
+        day.zones[zone].shortenings.push(Permit { ..grant.line, days_left: 1 + rng.below(6) })
       }
     }
   }
@@ -151,7 +151,7 @@ fn events_on(index: Int, day: ModelDay) -> List<Event> {
   }
 
   for zone, name in zone_names {
-    ZoneDay { declaration, notice, permit, cuts } = day.zones[zone]
+    ZoneDay { declaration, notice, permit, shortenings } = day.zones[zone]
     if declaration is some(stage) { kinds.push(:declaration(name, stage_names[stage])) }
     if notice is some(stage) { kinds.push(:notice(name, stage_names[stage])) }
     if permit is some(granted) {
@@ -160,14 +160,14 @@ fn events_on(index: Int, day: ModelDay) -> List<Event> {
       )
     }
 
-    for cut in cuts { kinds.push(shortening_on(index, name, cut)) }
+    for shortening in shortenings { kinds.push(shortening_on(index, name, shortening)) }
   }
 
   kinds.map(kind => Event { date: date_of(index), kind })
 }
 
-fn shortening_on(day: Int, zone: Str, cut: Permit) -> events.Kind {
-  :shortening(zone, cut.use, date_of(day + cut.days_left - 1), cut.holder)
+fn shortening_on(day: Int, zone: Str, shortening: Permit) -> events.Kind {
+  :shortening(zone, shortening.use, date_of(day + shortening.days_left - 1), shortening.holder)
 }
 
 fn Drought.zone(self, number: Int, all: [Event]) -> Zone {
@@ -281,7 +281,7 @@ test "many overlapping exemptions are shortened as in the model" (sample: Drough
     day.zones[0] = ZoneDay { declaration: 1, notice: 1, permit }
   }
 
-  sample.add_cuts(edit days, 0, edit rng)
+  sample.add_shortenings(edit days, 0, edit rng)
   town = sample.zone(0, sample.events(days))
   lawns = sample.plan().uses[3]
   var expected = sample.model(0)
@@ -307,10 +307,10 @@ test "a shortening is refused exactly when the model has nothing for it to apply
 
   for (use, _) in bans {
     for holder in holders {
-      cut = Permit { use, holder, days_left: 1 }
-      kind = shortening_on(count - 1, zone_names[number], cut)
+      shortening = Permit { use, holder, days_left: 1 }
+      kind = shortening_on(count - 1, zone_names[number], shortening)
       all = others + [Event { date: date_of(count - 1), kind }]
-      if expected.grants.any(grant => grant.is_named_by(cut)) {
+      if expected.grants.any(grant => grant.is_named_by(shortening)) {
         _ = drought.replay(city, all)
       } else {
         refusal = drought.RefusedEvent { index: others.size, reason: :nothing_to_shorten }

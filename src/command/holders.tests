@@ -3,7 +3,7 @@ import server/scenarios { run_command, write_file }
 import ../main { is_holder, printed, refused, with_files }
 import ../samples { invisible_chars }
 import ./records {
-  ban_page, ban_record, club_lawns, club_lawns_cut, club_status, demo, demo_status, through,
+  ban_page, ban_record, club_lawns, club_shortening, club_status, demo, demo_status, through,
   two_zone_plan, unnamed,
 }
 
@@ -36,7 +36,7 @@ test "a stray space in a holder's name doesn't quietly cost them their exemption
 
 test "an invisible character in a line's holder is refused" with scenarios {
   hidden = each("\u{200b}", "\u{feff}", "\u{2060}", "\u{200c}", "\u{ad}")
-  with_files(ban_record(["{each(club_lawns, club_lawns_cut)}{hidden}"]), () => {
+  with_files(ban_record(["{each(club_lawns, club_shortening)}{hidden}"]), () => {
     expect run_command("status plan events --on 2027-06-23 --holder club")
       == refused(1, "events:6: the holder has a hidden space or a control character in it")
   })
@@ -99,14 +99,21 @@ table Grantee  | suffix: Str {
   capital_club | " for Club"
 }
 
-data Granted { zone: ZoneName, use: UseName, to: Grantee, from: JuneDay, lasts: Bool, is_cut: Bool }
+data Granted {
+  zone: ZoneName,
+  use: UseName,
+  to: Grantee,
+  from: JuneDay,
+  lasts: Bool,
+  is_shortened: Bool,
+}
 
 fn Granted.lines(self) -> Text {
   date = "2027-06-{@from}"
   last = if @lasts { "2027-07-31" } else { date }
   grant = "{date} exempt {@zone.name} {@use.name} through {last}{@to.suffix}\n"
-  cut = "{date} shorten {@zone.name} {@use.name} through {date}{@to.suffix}\n"
-  if @is_cut { cut + grant } else { grant }
+  shortening = "{date} shorten {@zone.name} {@use.name} through {date}{@to.suffix}\n"
+  if @is_shortened { shortening + grant } else { grant }
 }
 
 test "a heading has its note exactly when the zone hasn't named the holder by that day" (

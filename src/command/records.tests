@@ -116,4 +116,4 @@ pub fn through(month_day: Str) -> Text { "allowed by an exemption through 2027-{
 
 pub const club_status = "status plan events --holder club"
 pub const club_lawns = "2027-06-10 exempt north lawns through 2027-07-31 for club"
-pub const club_lawns_cut = "2027-06-20 shorten north lawns through 2027-06-25 for club"
+pub const club_shortening = "2027-06-20 shorten north lawns through 2027-06-25 for club"

@@ -1,10 +1,10 @@
 // What a `shorten` line does to exemptions, and when it's refused.
 import server/scenarios { run_command, write_file }
 import ../main { printed, refused, with_files }
-import ./records { ban_page, ban_record, club_lawns, club_lawns_cut, club_status, through }
+import ./records { ban_page, ban_record, club_lawns, club_shortening, club_status, through }
 
 test "status shows an exemption's new last day, from the date of the decision" with scenarios {
-  with_files(ban_record([club_lawns, club_lawns_cut]), () => {
+  with_files(ban_record([club_lawns, club_shortening]), () => {
     expect printed("{club_status} --zone north --on 2027-06-19")
       == ban_page(19, lawns: through("07-31"))
     expect printed("{club_status} --zone north --on 2027-06-20")
@@ -19,7 +19,7 @@ test "a shortening ends the exemption of its own use and zone" with scenarios {
     club_lawns,
     "2027-06-10 exempt north pools through 2027-07-31 for club",
     "2027-06-10 exempt south lawns through 2027-07-31 for club",
-    club_lawns_cut,
+    club_shortening,
   ]
   with_files(ban_record(lines), () => {
     north = ban_page(26, pools: through("07-31"))
@@ -49,7 +49,7 @@ test "the earliest last day stands, in any order of lines" with scenarios {
     "2027-06-22 shorten north lawns through 2027-06-28 for club",
     club_lawns,
     "2027-06-20 exempt north lawns through 2027-08-31 for club",
-    club_lawns_cut,
+    club_shortening,
     "2027-06-10 exempt north pools through 2027-06-30 for club",
     "2027-06-15 shorten north pools through 2027-07-31 for club",
   ]
@@ -62,7 +62,7 @@ test "the earliest last day stands, in any order of lines" with scenarios {
 test "a shortening leaves a later exemption alone, and revives no ended one" with scenarios {
   lines: [Str] = [
     club_lawns,
-    club_lawns_cut,
+    club_shortening,
     "2027-06-21 exempt north lawns through 2027-07-10 for club",
     "2027-06-20 shorten north pools through 2027-06-22 for club",
     "2027-06-20 exempt north pools through 2027-07-31 for club",
@@ -76,11 +76,11 @@ test "a shortening leaves a later exemption alone, and revives no ended one" wit
 
 test "a shortening may be in an earlier file, and changes no history or gap" with scenarios {
   with_files(ban_record([club_lawns]), () => {
-    write_file("cuts", club_lawns_cut)
-    expect printed("status plan cuts events --on 2027-06-26 --holder club --zone north")
+    write_file("earlier", club_shortening)
+    expect printed("status plan earlier events --on 2027-06-26 --holder club --zone north")
       == ban_page(26)
     command = each("history", "gaps")
-    expect printed("{command} plan cuts events --through 2027-06-30")
+    expect printed("{command} plan earlier events --through 2027-06-30")
       == printed("{command} plan events --through 2027-06-30")
   })
 }
@@ -111,7 +111,7 @@ test "a shortening that falls between two exemptions is refused" with scenarios 
   lines: [Str] = [
     "2027-06-10 exempt north lawns through 2027-06-19 for club",
     "2027-06-21 exempt north lawns through 2027-07-31 for club",
-    club_lawns_cut,
+    club_shortening,
   ]
   with_files(ban_record(lines), () => {
     expect run_command("{each("history", "gaps")} plan events --through 2027-06-26")
