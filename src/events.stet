@@ -3,7 +3,7 @@ pub module
 
 import time
 import ./seasons { Storage }
-import ./stages { is_word }
+import ./spelling { is_word }
 
 pub data Event { date: time.Date, kind: Kind }
 

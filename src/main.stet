@@ -8,17 +8,17 @@ import ./drought
 import ./events { Event }
 import ./plan { Plan }
 import ./report
-import ./stages { is_word }
 import ./zones { Zone }
+import ./spelling { is_word }
 
 // Replays reservoir readings and council declarations into drought stages.
 type Command =
   // show a day's stages, uses and triggers
   | status(plan: cli.File, events: EventFiles, StatusOptions)
   // list the days when a stage changed
-  | history(plan: cli.File, events: EventFiles, HistoryOptions)
+  | history(plan: cli.File, events: EventFiles, ThroughOptions)
   // list the gaps in readings that outgrew their allowance
-  | gaps(plan: cli.File, events: EventFiles, HistoryOptions)
+  | gaps(plan: cli.File, events: EventFiles, ThroughOptions)
 
 type EventFiles = List<cli.File> where it.size > 0
 type Holder = Text where is_word(it), "must be a single word"
@@ -29,7 +29,7 @@ data StatusOptions {
   holder: Holder?,  // apply this holder's exemptions
 }
 
-data HistoryOptions {
+data ThroughOptions {
   through: time.Date?,  // the last day to include, if it isn't today
   zone: Text?,          // report on this zone alone
 }
@@ -40,7 +40,7 @@ StatusOptions is cli.Cli {
   on as "--on DATE", zone as "--zone NAME", holder as "--holder NAME"
 }
 
-HistoryOptions is cli.Cli { through as "--through DATE", zone as "--zone NAME" }
+ThroughOptions is cli.Cli { through as "--through DATE", zone as "--zone NAME" }
 
 table Problem | exit_code: u8 {
   bad_record  | 1

@@ -3,7 +3,8 @@ pub module
 
 import json { Json }
 import ./seasons { MonthDay, Season, Seasons, Storage }
-import ./stages { Allowance, Stage, is_word }
+import ./spelling { is_word }
+import ./stages { Allowance, Stage }
 
 pub type Days = Int where it >= 1
 
