@@ -119,7 +119,7 @@ pub fn Advisor.recovery_days(self, spell: Spell, today: Day) -> Int {
 }
 
 // Returns the spell's stage, or the one below it once it has recovered.
-pub fn Advisor.eased_stage(self, spell: Spell, count: Int) -> Stage {
+fn Advisor.eased_stage(self, spell: Spell, count: Int) -> Stage {
   claim every today: Int {
     if count == @count_on(spell, today) {
       result == spell.stage - if spell.stage > 0 and @has_recovered(spell, today) { 1 } else { 0 }
@@ -237,7 +237,12 @@ pub fn Advisor.recommend(self, storage: Spell, declared: Spell, today: Day) -> S
     == (storage.stage < declared.stage and @has_recovered(declared, today))
   claim result >= declared.stage - 1
 
-  max(storage.stage, @eased_stage(declared, @recovery_days(declared, today)))
+  @recommend_by_count(storage, declared, @recovery_days(declared, today))
+}
+
+// The same, for a caller that already has the declared spell's count of recovery days.
+pub fn Advisor.recommend_by_count(self, storage: Spell, declared: Spell, count: Int) -> Stage {
+  max(storage.stage, @eased_stage(declared, count))
 }
 
 pub proof fn later_spell_counts_less(advisor: Advisor, a: Spell, b: Spell, today: Int) {

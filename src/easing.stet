@@ -38,22 +38,26 @@ pub fn next_step(advisor: Advisor, storage: Spell, declared: Spell, today: Day) 
 
   claim if result is some(easing) { shows_pause(easing, advisor, today) }
 
-  spell = spell_to_leave(storage, declared)
-  if spell.stage == 0 { return none }
+  from = max(storage.stage, declared.stage)
+  if from == 0 { return none }
 
-  days_done = advisor.recovery_days(spell, today)
+  days_done = count_done(advisor, storage, declared, today)
   days_left = advisor.periods.recovery_days - days_done
-  needs = advisor.gauges.flat_map(
-    gauge => needs_of(gauge.source, gauge.seasons, spell.stage, today, days_left)
-  )
-  is_paused = advisor.effect(spell.stage, today) is :pauses
+  needs =
+    advisor.gauges.flat_map(gauge => needs_of(gauge.source, gauge.seasons, from, today, days_left))
+  is_paused = advisor.effect(from, today) is :pauses
   due: List<Due> = if is_paused {
-    advisor.gauges.filter_map(gauge => due_of(gauge, spell.stage, today))
+    advisor.gauges.filter_map(gauge => due_of(gauge, from, today))
   } else {
     []
   }
 
-  Easing { from: spell.stage, days_done, days_left, needs, due }
+  Easing { from, days_done, days_left, needs, due }
+}
+
+// Returns the recovery days that are done toward the next step, or 0 if there's nothing to ease.
+pub fn count_done(advisor: Advisor, storage: Spell, declared: Spell, today: Day) -> Int {
+  advisor.recovery_days(spell_to_leave(storage, declared), today)
 }
 
 // If the two are at the same stage, both have to recover, and the later one will take longer.

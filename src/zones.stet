@@ -160,7 +160,7 @@ pub fn Zone.history(self, date: time.Date) -> List<Change> {
     prove storage == @advisor.spell_on(day)
     status.storage = storage.stage
     count = @advisor.next_count(declared, count, day)
-    status.recommended = max(storage.stage, @advisor.eased_stage(declared, count))
+    status.recommended = @advisor.recommend_by_count(storage, declared, count)
     prove @has_status(status, day)
     prove time.Date.from_day_number(day).day_number() == day
     if status != yesterday {
@@ -329,20 +329,18 @@ fn Zone.gap_of(self, outage: Outage, spells: [Spell]) -> Gap {
   claim @describes(result, outage)
 
   gauge = @advisor.gauges[outage.source]
-  last_allowed = Day.of(outage.from + gauge.allowance - 1)
+  lost = match Day.of(outage.from + gauge.allowance - 1) {
+    some(day) => easing.count_done(@advisor, spell_in(spells, day), @council.declared(day), day)
+    none => 0
+  }
+
   Gap {
     source: gauge.source,
     from: time.Date.from_day_number(outage.from),
     through: time.Date.from_day_number(outage.through),
     days: outage.through - outage.from + 1,
-    lost: if last_allowed is some(day) { @days_done(spell_in(spells, day), day) } else { 0 },
+    lost,
   }
-}
-
-// This is the count that `easing` gives, without its replay of the storage stage.
-fn Zone.days_done(self, storage: Spell, today: Day) -> Int {
-  spell = easing.spell_to_leave(storage, @council.declared(today))
-  if spell.stage == 0 { 0 } else { @advisor.recovery_days(spell, today) }
 }
 
 fn spell_in(spells: [Spell], day: Day) -> Spell {
