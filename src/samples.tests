@@ -5,7 +5,7 @@ import ./stages { Allowance, Day }
 
 // Builds a gauge from a character for each day, starting at day 0. A digit is the strictest of
 // three stages whose threshold that day's storage is below, and a dash is a missing reading.
-pub fn gauge_of(days: Str, allowance: Allowance = 0) -> Gauge {
+pub fn gauge_of(days: Str, allowance: Allowance = 0, source: Str = "lake") -> Gauge {
   all_year = Season { start: MonthDay { month: 1, day: 1 }, thresholds: [60, 45, 30] }
   storage: [Storage; 4] = [60, 45, 30, 0]
   year = Seasons.of([all_year]) else panic("one season is enough")
@@ -15,7 +15,7 @@ pub fn gauge_of(days: Str, allowance: Allowance = 0) -> Gauge {
     storages[day] = storage[stage]
   }
 
-  Gauge.new("lake", year, allowance, storages)
+  Gauge.new(source, year, allowance, storages)
 }
 
 // Unicode's default-ignorable characters, as the owner listed them.

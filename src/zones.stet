@@ -3,12 +3,13 @@
 // Each answer is as of the end of the given date. Nothing dated later plays a part in it.
 pub module
 
+part gaps
+
 import time
 import ./advisor { Advisor }
 import ./council { Council }
 import ./easing { Easing }
 import ./gauge { Gauge }
-import ./outages { Outage }
 import ./plan { Use }
 import ./rulings { Exemption, Question, Ruling }
 import ./seasons { Storage }
@@ -46,15 +47,6 @@ pub data Trigger {
   held_days: Int,
   clear_days: Int,
   is_excused: Bool = false,  // the source is unread, but `clear_days` is only paused
-}
-
-// A run of a source's unread days that's longer than its allowance.
-pub data Gap {
-  source: Text,
-  from: time.Date,
-  through: time.Date,
-  days: Int,
-  lost: Int,  // the recovery days that were done on the day before it outgrew the allowance
 }
 
 // The storage stage, or the declared one if that's stricter, less one while it stands recovered.
@@ -288,59 +280,6 @@ fn source_status(gauge: Gauge, date: time.Date) -> SourceStatus {
   latest =
     gauge.latest(today).map(((day, reading)) => (time.Date.from_day_number(day), reading.storage))
   SourceStatus { source: gauge.source, latest, triggers }
-}
-
-pub spec fn Zone.describes(self, gap: Gap, outage: Outage) -> Bool {
-  @advisor.gauges.get(outage.source) is some(gauge)
-    and gap.source == gauge.source
-    and gap.from.day_number() == outage.from
-    and gap.through.day_number() == outage.through
-    and gap.days == outage.through - outage.from + 1
-    and gap.lost == @done_on(outage.from + gauge.allowance - 1)
-}
-
-// Returns the gaps from the zone's first reading through the date, by first day and then in the
-// zone's order of sources. Returns none if the zone has no reading by then.
-pub fn Zone.gaps(self, date: time.Date) -> List<Gap>? {
-  spec last = date.day_number()
-  spec first = @advisor.first_day(last)
-  claim (result is none) == every gauge in @advisor.gauges { gauge.last_read(last) is none }
-  claim result is none or any gauge in @advisor.gauges { gauge.readings.has(first) }
-  claim if result is some(gaps) {
-    long = outages.find_long(@advisor.gauges, first, last)
-    gaps.size == long.size and every i, gap in gaps { @describes(gap, long[i]) }
-  }
-
-  today = date.day_number()
-  first_day = @advisor.first_day(today)
-  if not @advisor.gauges.any(gauge => gauge.readings.has(first_day)) { return none }
-
-  spells = @advisor.storage_spells(today)
-  outages.find_long(@advisor.gauges, first_day, today).map(outage => @gap_of(outage, spells))
-}
-
-fn Zone.gap_of(self, outage: Outage, spells: [Spell]) -> Gap {
-  proved require @advisor.gauges.get(outage.source) is some(unread)
-    and outage.from + unread.allowance <= outage.through
-  proved require every day: Day {
-    if day <= outage.through { spell_in(spells, day) == @advisor.spell_on(day) }
-  }
-
-  claim @describes(result, outage)
-
-  gauge = @advisor.gauges[outage.source]
-  lost = match Day.of(outage.from + gauge.allowance - 1) {
-    some(day) => easing.count_done(@advisor, spell_in(spells, day), @council.declared(day), day)
-    none => 0
-  }
-
-  Gap {
-    source: gauge.source,
-    from: time.Date.from_day_number(outage.from),
-    through: time.Date.from_day_number(outage.through),
-    days: outage.through - outage.from + 1,
-    lost,
-  }
 }
 
 fn spell_in(spells: [Spell], day: Day) -> Spell {
