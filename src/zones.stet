@@ -1,9 +1,10 @@
 // One supply zone's whole record, and the questions that can be asked of it.
 //
-// Each answer is as of the end of the given date. Nothing dated later plays a part in it.
+// Each answer is as of the end of the given date. Nothing dated later plays a part in it. The
+// questions that are answered with a list each have a file of their own.
 pub module
 
-part gaps
+part gaps, history, sources
 
 import time
 import ./advisor { Advisor }
@@ -32,22 +33,6 @@ pub data Status {
 }
 
 pub const all_normal: Status = Status { storage: 0, recommended: 0, declared: 0, enforceable: 0 }
-
-pub data Change { date: time.Date, status: Status }
-
-pub data SourceStatus {
-  source: Text,
-  latest: (time.Date, Storage)?,  // the most recent reading, which may be from before today
-  triggers: List<Trigger>,        // one for each stage after normal
-}
-
-pub data Trigger {
-  stage: Stage,
-  threshold: Storage,
-  held_days: Int,
-  clear_days: Int,
-  is_excused: Bool = false,  // the source is unread, but `clear_days` is only paused
-}
 
 // The storage stage, or the declared one if that's stricter, less one while it stands recovered.
 pub spec fn Zone.recommended_on(self, today: Int) -> Int {
@@ -91,76 +76,6 @@ pub fn Zone.status(self, date: time.Date) -> Status {
     declared: declared.stage,
     enforceable: @enforceable_stage(declared.stage, day),
   }
-}
-
-// The status that a reader of a history takes a day to have had.
-pub spec fn status_in(history: [Change], day: Int) -> Status {
-  last = history.last() else return all_normal
-  if last.date.day_number() <= day {
-    last.status
-  } else {
-    status_in(history[..history.size - 1], day)
-  }
-}
-
-// Returns each day, up to and including the date, whose status differs from the day before's.
-pub fn Zone.history(self, date: time.Date) -> List<Change> {
-  claim every day in calendar_start..=date.day_number() { @has_status(status_in(result, day), day) }
-
-  // It's in order, stops at the date, and lists no day on which nothing changed.
-  claim every i in 1..result.size {
-    result[i - 1].date.day_number() < result[i].date.day_number()
-  }
-
-  claim every change in result { change.date.day_number() <= date.day_number() }
-  claim every i, change in result {
-    change.status != if i == 0 { all_normal } else { result[i - 1].status }
-  }
-
-  today = date.day_number()
-  spells = @advisor.storage_spells(today)
-  turning_days = @council.turning_days(@advisor.periods.notice_days)
-  first_day = min(@advisor.first_day(today), turning_days.keys().min() else today)
-
-  prove every day in calendar_start - 1..first_day {
-    @council.spell_on(day) == always_normal and @has_status(all_normal, day)
-  } by {
-    advisor.normal_until_read(@advisor, day)
-    council.spell_lasts(@council, calendar_start - 1, day)
-  }
-
-  var changes = List<Change>(), declared = always_normal, status = all_normal, count = 0
-  for day in first_day..today + 1 {
-    invariant declared == @council.spell_on(day - 1) and @has_status(status, day - 1)
-    invariant count == @advisor.count_on(declared, day - 1)
-    invariant status == (changes.last()?.status else all_normal)
-    invariant every change in changes { change.date.day_number() < day }
-    invariant every past in calendar_start..day { @has_status(status_in(changes, past), past) }
-
-    yesterday = status
-
-    // The council's record takes a search, so it's only consulted when its answers may change.
-    if turning_days.has(day) {
-      declared = @council.declared(day)
-      status.declared = declared.stage
-      status.enforceable = @enforceable_stage(declared.stage, day)
-    }
-
-    prove declared == @council.spell_on(day)
-    prove @enforces_up_to(status.enforceable, day)
-    storage = spell_in(spells, day)
-    prove storage == @advisor.spell_on(day)
-    status.storage = storage.stage
-    count = @advisor.next_count(declared, count, day)
-    status.recommended = @advisor.recommend_by_count(storage, declared, count)
-    prove @has_status(status, day)
-    prove time.Date.from_day_number(day).day_number() == day
-    if status != yesterday {
-      changes.push(Change { date: time.Date.from_day_number(day), status })
-    }
-  }
-
-  changes
 }
 
 // With no holder, the ruling is for the general public.
@@ -238,48 +153,6 @@ pub fn Zone.easing(self, date: time.Date) -> Easing? {
   spec declared = @council.spell_on(day)
   proof advisor.later_spell_counts_less(@advisor, declared, storage, day)
   easing.next_step(@advisor, @storage_spell(today), @council.declared(today), today)
-}
-
-// Whether these are the source's triggers on the date, each with its threshold and its counts.
-pub spec fn are_triggers_of(triggers: [Trigger], gauge: Gauge, date: time.Date) -> Bool {
-  today = date.day_number()
-  thresholds = gauge.seasons.on(date).thresholds
-  triggers.size == thresholds.size and every i, trigger in triggers {
-    trigger.stage == i + 1
-      and trigger.threshold == thresholds[i]
-      and trigger.held_days == gauge.held_days_spec(i + 1, today)
-      and trigger.clear_days == gauge.clear_days_spec(i + 1, today)
-      and trigger.is_excused == gauge.is_excused(i + 1, today)
-  }
-}
-
-pub fn Zone.sources(self, date: time.Date) -> List<SourceStatus> {
-  claim result.size == @advisor.gauges.size and every i, gauge in @advisor.gauges {
-    result[i].source == gauge.source and are_triggers_of(result[i].triggers, gauge, date)
-  }
-
-  @advisor.gauges.map(gauge => source_status(gauge, date))
-}
-
-fn source_status(gauge: Gauge, date: time.Date) -> SourceStatus {
-  claim result.source == gauge.source and are_triggers_of(result.triggers, gauge, date)
-
-  today = date.day_number()
-  var triggers = List<Trigger>()
-  for index, threshold in gauge.seasons.on(date).thresholds {
-    stage = index + 1
-    triggers.push(Trigger {
-      stage,
-      threshold,
-      held_days: gauge.held_days(stage, today),
-      clear_days: gauge.clear_days(stage, today),
-      is_excused: gauge.has_excuse(stage, today),
-    })
-  }
-
-  latest =
-    gauge.latest(today).map(((day, reading)) => (time.Date.from_day_number(day), reading.storage))
-  SourceStatus { source: gauge.source, latest, triggers }
 }
 
 fn spell_in(spells: [Spell], day: Day) -> Spell {
