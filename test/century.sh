@@ -1,61 +1,49 @@
 #!/bin/sh
 # Replays a century of daily readings from 20 sources into 50 zones, with a drought every year.
 set -eu
+. "$(dirname "$0")/helpers.sh"
 
-awk 'BEGIN {
-  printf "{\"trigger_days\": 3, \"recovery_days\": 30, \"notice_days\": 2, \"uses\": [\"lawns\", \"pools\"],"
-  printf "\"stages\": [{\"name\": \"watch\", \"bans\": [\"lawns\"]}, {\"name\": \"warning\", \"bans\": [\"pools\"]}],"
-  printf "\"sources\": {"
-  for (s = 0; s < 20; s++)
-    printf "%s\"s%d\": [{\"from\": \"01-01\", \"below\": {\"watch\": 60, \"warning\": 40}}]", s ? "," : "", s
-  printf "}, \"zones\": {"
-  for (z = 0; z < 50; z++)
-    printf "%s\"z%d\": [\"s%d\", \"s%d\", \"s%d\"]", z ? "," : "", z, z % 20, (z + 1) % 20, (z + 7) % 20
-  print "}}"
-}' > plan.json
+# Every July is dry. The council declares warning then, and takes until October to lift it.
+plan > plan.json
+days_from 1927 > days
+readings '-07-' "$at_warning" < days > daily
+{
+  grep -- '-07-05$' days | in_every_zone declare warning
+  grep -- '-07-06$' days | in_every_zone notice warning
+  grep -- '-09-01$' days | in_every_zone declare watch
+  grep -- '-10-05$' days | in_every_zone declare normal
+} > council
 
-awk 'BEGIN {
-  split("31 28 31 30 31 30 31 31 30 31 30 31", days)
-  for (year = 1927; year < 2027; year++) {
-    days[2] = year % 4 ? 28 : 29
-    for (month = 1; month <= 12; month++)
-      for (day = 1; day <= days[month]; day++)
-        for (s = 0; s < 20; s++)
-          printf "%d-%02d-%02d reading s%d %d\n", year, month, day, s, month == 7 ? 30 : 80
-    for (z = 0; z < 50; z++) {
-      printf "%d-07-05 declare z%d warning\n%d-07-06 notice z%d warning\n", year, z, year, z
-      printf "%d-09-01 declare z%d watch\n%d-10-05 declare z%d normal\n", year, z, year, z
-    }
-  }
-}' > events
+# In September, all 50 zones are at watch, whose 30 days of recovery follow its declaration on the 1st.
+"$PROGRAM" status plan.json daily council --on 2026-09-15 > out
+expect_count 50 '^  lawns  BANNED$' out
+expect_count 50 '^  pools  allowed$' out
+expect_count 50 '^  earliest  2026-10-01$' out
 
-"$PROGRAM" status plan.json events --on 2026-09-15 > out
-[ "$(grep -c '^  lawns  BANNED$' out)" = 50 ]
-[ "$(grep -c '^  pools  allowed$' out)" = 50 ]
-[ "$(grep -c '^  earliest  2026-10-01$' out)" = 50 ]
+# The first step of easing is recommended 30 days after July, in each of 50 zones and 100 years.
+"$PROGRAM" history plan.json daily council --through 2026-12-31 > out
+expect_count $((50 * 100)) '-08-30  *watch  *watch  *warning  *warning$' out
 
-# Each zone's first step of easing is recommended 30 days after July, in every year.
-"$PROGRAM" history plan.json events --through 2026-12-31 > out
-[ "$(grep -c -- '-08-30  *watch  *watch  *warning  *warning$' out)" = 5000 ]
-
-# The same century with only the odd days of each month read. With no allowance, each even day is a
-# gap. Each run takes under a second, and would take far longer if every gap replayed the zone, or
-# every day looked back over its whole recovery period.
-awk '$2 != "reading" || substr($1, 9) % 2' events > patchy
+# The rest have readings missing. Each run takes under a second, and would take far longer if every gap
+# replayed the zone, or every day looked back over its whole recovery period.
+grep '[13579]$' days | readings '-07-' "$at_warning" > odd_days
 ulimit -t 20  # seconds of processor time for each process
-"$PROGRAM" gaps plan.json patchy --zone z0 --through 2026-12-31 > out
-[ "$(grep -c '^  s[017] ' out)" = $((100 * 179 * 3)) ]
-[ "$(grep -c -- '-08-02  1  *1$' out)" = 300 ]
 
-# With an allowance, the 30th odd day after July is September 27.
-sed 's/"zones"/"gap_days": {"s0": 31, "s1": 31, "s7": 31}, "zones"/' plan.json > allowed.json
-grep ' reading ' patchy > readings
-"$PROGRAM" history allowed.json readings --zone z0 --through 2026-12-31 > out
-[ "$(grep -c -- '-09-27  *watch  *watch ' out)" = 100 ]
+# With no allowance, each even day is a gap at each of z0's 3 sources, in each of 100 years. February
+# has 14 even days, and the other 11 months have 15. August 2's gaps lose August 1's day of recovery.
+"$PROGRAM" gaps plan.json odd_days council --zone z0 --through 2026-12-31 > out
+expect_count $((3 * 100 * (14 + 11 * 15))) '^  s[017] ' out
+expect_count $((3 * 100)) '-08-02  1  *1$' out
 
-# One reading a month completes a recovery period of 1,199 days in the century's last month.
-sed 's/"recovery_days": 30/"recovery_days": 1199/' allowed.json > slow.json
-awk 'substr($1, 9) == "01" { print $1, $2, $3, 80 }' readings > monthly
+# With an allowance, the zone eases on the 30th odd day after July, September 27, in each of 100 years.
+plan allowance=31 > plan.json
+"$PROGRAM" history plan.json odd_days --zone z0 --through 2026-12-31 > out
+expect_count 100 '-09-27  *watch  *watch ' out
+
+# A reading a month makes 1,200, and the one on the day of the declaration doesn't count. So a recovery
+# period of 1,199 days ends in the last month. That's line 4, after two headings and the declaration.
+plan allowance=31 recovery_days=1199 > plan.json
+grep -- '-01$' days | readings never "$full" > monthly
 echo '1927-01-01 declare z0 warning' >> monthly
-"$PROGRAM" history slow.json monthly --zone z0 --through 2026-12-31 > out
+"$PROGRAM" history plan.json monthly --zone z0 --through 2026-12-31 > out
 [ "$(awk 'END { print NR, $1, $3 }' out)" = '4 2026-12-01 watch' ]

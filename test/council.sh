@@ -1,38 +1,25 @@
 #!/bin/sh
-# Replays long records of a council's decisions. Each run takes under a second, and would take far
+# Replays long records of declarations and notices. Each run takes under a second, and would take far
 # longer if every notice, or every day of the history, searched the whole record.
 set -eu
+. "$(dirname "$0")/helpers.sh"
 ulimit -t 10  # seconds of processor time for each process
 
-awk 'BEGIN {
-  printf "{\"trigger_days\": 3, \"recovery_days\": 30, \"notice_days\": 2, \"uses\": [\"lawns\", \"pools\"],"
-  printf "\"stages\": [{\"name\": \"watch\", \"bans\": [\"lawns\"]}, {\"name\": \"warning\", \"bans\": [\"pools\"]}],"
-  printf "\"sources\": {\"lake\": [{\"from\": \"01-01\", \"below\": {\"watch\": 60, \"warning\": 40}}]},"
-  printf "\"zones\": {"
-  for (z = 0; z < 50; z++) printf "%s\"z%d\": [\"lake\"]", z ? "," : "", z
-  print "}}"
-}' > plan.json
+plan > plan.json
 
-# Prints the first 28 days of each month, from the given year through 2026.
-days_from() {
-  awk -v first="$1" 'BEGIN {
-    for (year = first; year < 2027; year++)
-      for (month = 1; month <= 12; month++)
-        for (day = 1; day <= 28; day++) printf "%d-%02d-%02d\n", year, month, day
-  }'
-}
-
-# Every zone's stage is renewed and announced each week, for a century.
-days_from 1927 | awk 'NR % 7 == 1 {
-  for (z = 0; z < 50; z++) printf "%s declare z%d warning\n%s notice z%d warning\n", $1, z, $1, z
-}' > events
+# Every zone's stage is renewed and announced each week, for a century. Renewals change nothing, so each
+# of the 50 zones has just 2 changes: its first declaration, and the end of that notice on January 3.
+days_from 1927 | one_in 7 > weeks
+in_every_zone declare warning < weeks > events
+in_every_zone notice warning < weeks >> events
 "$PROGRAM" history plan.json events --through 2026-12-31 > out
-[ "$(grep -c '^  1927-01-03  *normal  *warning  *warning  *warning$' out)" = 50 ]
-[ "$(grep -c '^  [0-9]' out)" = 100 ]
+expect_count 50 '^  1927-01-03  *normal  *warning  *warning  *warning$' out
+expect_count $((50 * 2)) '^  [0-9]' out
 
 # One zone's council acts every day for four centuries. Whatever it does, and in whatever order the
-# lines come, the history ends the same and as quickly. Each pattern has the stages that are
-# declared by turns, the stage that's announced, and the last declared and enforceable stages.
+# lines come, the history ends the same and as quickly. Each pattern has the stages that are declared
+# on odd and even days, the stage that's announced, and the last declared and enforceable stages. The
+# last day is the 146,097th, so it's odd.
 days_from 1627 > days
 while read -r odd even announced ending; do
   awk -v odd="$odd" -v even="$even" -v announced="$announced" '{
@@ -47,6 +34,6 @@ while read -r odd even announced ending; do
 done <<'PATTERNS'
 warning warning warning  warning warning
 warning warning watch    warning watch
-watch   warning watch    warning watch
-normal  warning normal   warning normal
+warning watch   watch    warning watch
+warning normal  normal   warning normal
 PATTERNS

@@ -2,6 +2,7 @@
 # Replays long records of exemptions and shortenings. Each run takes under a second, and would take
 # far longer if every shortening were compared with every exemption.
 set -eu
+. "$(dirname "$0")/helpers.sh"
 ulimit -t 10  # seconds of processor time for each process
 
 expect_lawns() {
@@ -30,15 +31,11 @@ awk 'BEGIN {
 expect_lawns 2027-06-25 h199995 'allowed by an exemption through 2027-06-25'
 expect_lawns 2027-06-25 h199994 'BANNED'
 
-# For four centuries, one holder gets an open-ended exemption on most days, and it's cut to the end of
+# For four centuries, one holder gets an open-ended exemption every day, and it's cut to the end of
 # that year. The order of the lines makes no difference.
-awk 'BEGIN {
-  for (year = 1627; year < 2027; year++)
-    for (month = 1; month <= 12; month++)
-      for (day = 1; day <= 28; day++) {
-        printf "%d-%02d-%02d exempt town lawns through 9999-12-31 for club\n", year, month, day
-        printf "%d-%02d-%02d shorten town lawns through %d-12-31 for club\n", year, month, day, year
-      }
+days_from 1627 | awk '{
+  print $1, "exempt town lawns through 9999-12-31 for club"
+  print $1, "shorten town lawns through", substr($1, 1, 4) "-12-31 for club"
 }' > forward
 for order in cat 'sort -r'; do
   $order forward > events
