@@ -57,7 +57,8 @@ pub fn next_step(advisor: Advisor, storage: Spell, declared: Spell, today: Day) 
 
 // Returns the recovery days that are done toward the next step, or 0 if there's nothing to ease.
 pub fn count_done(advisor: Advisor, storage: Spell, declared: Spell, today: Day) -> Int {
-  advisor.recovery_days(spell_to_leave(storage, declared), today)
+  spell = spell_to_leave(storage, declared)
+  if spell.stage == 0 { 0 } else { advisor.recovery_days(spell, today) }
 }
 
 // If the two are at the same stage, both have to recover, and the later one will take longer.

@@ -19,7 +19,7 @@ pub spec fn Gauge.is_excused(self, stage: Int, today: Int) -> Bool {
 pub fn Gauge.has_excuse(self, stage: Stage, today: Day) -> Bool {
   claim result == @is_excused(stage, today)
 
-  has_excuse_in(@excuses, stage, today)
+  @excuses.get(today) is some(strictest) and strictest < stage
 }
 
 // Whether the source is excused today and, if it stays unread, until just before the day it's due.
@@ -41,17 +41,16 @@ pub fn Gauge.due_day(self, stage: Stage, today: Day) -> Int? {
   // The gauge's own excuses end at its next reading, which can't play a part in today's answer.
   (read_on, reading) = @latest(today) else panic("an excused source has been read")
   if_unread = excuses_of(Map.of_pairs([(Int(read_on), reading)]), @seasons, @allowance)
-  var due = today + 1
-  prove every day: Int {
-    if day > read_on {
-      has_excuse_in(if_unread, stage, day) == @stands(stage, read_on, day)
-    }
+  prove every day in read_on + 1..=read_on + @allowance {
+    if_unread.get(day) is some(strictest) and (strictest < stage) == @stands(stage, read_on, day)
   }
 
-  while has_excuse_in(if_unread, stage, due) {
-    invariant due > today and @stands(stage, read_on, due - 1)
+  var due = read_on + @allowance + 1
+  for day, strictest in if_unread {
+    invariant today < due <= read_on + @allowance + 1 and not @stands(stage, read_on, due)
+    invariant every other in read_on + 1..due { _rest.has(other) or @stands(stage, read_on, other) }
 
-    due += 1
+    if strictest >= stage { due = min(due, day) }
   }
 
   due
@@ -60,10 +59,6 @@ pub fn Gauge.due_day(self, stage: Stage, today: Day) -> Int? {
 // For each unread day within the allowance, the strictest stage whose threshold the latest reading
 // has been below so far. The source is excused that day for every stage that's stricter still.
 type Excuses = Map<Int, Stage>
-
-fn has_excuse_in(excuses: Excuses, stage: Stage, day: Int) -> Bool {
-  excuses.get(day) is some(strictest) and strictest < stage
-}
 
 // The strictest stage whose threshold the storage is below on any day of the span.
 spec fn strictest_between(seasons: Seasons, storage: Storage, from: Int, through: Int) -> Int {
