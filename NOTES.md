@@ -43,7 +43,11 @@ Plans and events:
 - A season that starts on February 29 starts on March 1 in other years.
 - Of two readings of a source, or two declarations for a zone, with the same date, the one that's
   listed later stands.
-- A line of events is refused if it has another kind of line break inside it, such as a lone CR.
+- Lines of events end with LF or CR LF. One is refused if it has another kind of line break inside it,
+  such as a lone CR. A file may start with a byte order mark.
+- A holder, or a name in the plan, is refused if it has any kind of space, a control character or an
+  invisible one. `café` with é as one character isn't the same holder as with an e and a separate accent.
+- An option that's given twice is wrong, even with the same value. Today is the local time zone's date.
 - One faulty event stops the whole replay, even if it's dated after the day that's asked about. Of
   several, a shortening that applies to nothing is reported before a faulty notice, and after any other.
 
@@ -56,7 +60,7 @@ Stages:
 - The day on which a stage is reached or declared isn't one of its recovery days. It can still be
   shown as paused.
 - A dip, or a missing reading that isn't excused, withdraws advice to ease that the council hasn't yet
-  acted on, until there's been another full recovery period.
+  acted on, until there's been another full recovery period. A paused day keeps the advice.
 
 Missing readings:
 - Missing readings pause a trigger that holds for any length of time, whatever the allowance. With a
@@ -64,6 +68,10 @@ Missing readings:
 - An answer is as of the end of its day. Until that day's readings are entered they're missing, so
   recovery shows as paused if they're excused, and otherwise as restarted. Entering a reading late
   repairs the count.
+- In `status`, a trigger's clear days end with `, paused` while its source is excused, and so does the
+  `recovery` row on a day that's paused for the stage being left. Each unread source is then listed as
+  `due`, by the first day on which it wouldn't be excused.
+- A gap's `lost` is the recovery days that were done on the day before it outgrew its allowance.
 - `gaps` goes by the allowance alone. A run within the allowance isn't listed even if a new season made
   it restart the count, and a longer one has a `lost` of 0 if the season had already restarted it.
 - In `gaps`, a source that starts late, or is never read, has a run from the zone's first reading.
@@ -76,5 +84,5 @@ Notices and exemptions:
 - Declaring the same stage again, or repeating a notice, restarts nothing.
 - A notice of a milder stage than the declared one announces just the milder bans, and lifts none.
 - An exemption runs from its own date through its last, across changes of stage.
-- A shortening applies to an exemption that's granted on its own date, whichever is listed first. It's
-  accepted for one that an earlier shortening has already ended, if its own line still runs.
+- A `shorten` line is refused if its last day is before its own date, or if it applies to no exemption.
+  It's accepted for one that an earlier shortening has already ended, if that one's own line still runs.

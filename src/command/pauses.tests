@@ -1,5 +1,5 @@
 // What `status` and `history` show while a source goes unread.
-import server/scenarios
+import server/scenarios { write_file }
 import ../main { printed, with_files }
 import ./records { demo, demo_status, gap_plan, patchy_lake, readings_from, record }
 
@@ -7,6 +7,23 @@ test "a source that wasn't read is never shown as clear" with scenarios {
   with_files(demo, () => {
     page = printed("{demo_status} --zone harbor --on 2027-06-19")
     expect page.count("  unknown\n") == 3 and not page.contains("clear")
+  })
+}
+
+const demo_gap_plan: [u8] = embed "../../demo/gap-plan.json"
+
+test "an allowance pauses the demo's recovery, as README.md shows" with scenarios {
+  with_files(demo, () => {
+    write_file("plan", demo_gap_plan)
+    expect printed("{demo_status} --zone north --on 2027-06-19").ends_with("""
+      Easing from warning to watch
+        recovery  2 of 7 days, paused
+        earliest  2027-06-24
+        needs     highland read daily at 55 or more from 2027-06-20
+                  millbrook read daily at 37.5 or more from 2027-06-20
+        due       millbrook by 2027-06-21
+
+      """)
   })
 }
 
