@@ -120,6 +120,8 @@ fn excuses_of(readings: Map<Int, Reading>, seasons: Seasons, allowance: Allowanc
     while day <= read_on + allowance and not readings.has(day) {
       invariant day == read_on + 1 or may_excuse(readings, allowance, read_on, day - 1)
       invariant strictest == strictest_between(seasons, reading.storage, read_on, day - 1)
+
+      // Each reading fills in its own run of unread days, and leaves the other days alone.
       invariant every other: Int {
         if read_on < other < day {
           excuses.get(other) is some(stage)
